@@ -1,0 +1,60 @@
+// Splits a label into words, so that rules needn't care how a controller punctuates it. 'AHU3 SAT'
+// and 'ahu-03.sat' are both the words ahu, 3 and sat.
+import unicode
+
+// Text that can stand between two slashes of an identifier.
+pub type Segment = Text where is_segment(it)
+
+pub fn is_segment(text: [u8]) -> Bool { not text.is_empty() and text.all(is_segment_byte) }
+
+fn is_segment_byte(byte: u8) -> Bool { byte is 'a'..='z' | '0'..='9' | '_' }
+
+// A word is kept as it's spelled in an identifier, so a rule can use any word that it captures.
+pub type Word = Segment
+
+pub fn is_number(word: Word) -> Bool { word[0].is_digit() }
+
+type CharKind = separator | digit | other
+
+const separators = ascii_set(`-_.,:;/\|#()[]{}*`)
+
+fn kind_of(char: Char) -> CharKind {
+  if char.is_space() or (u8.of(Int(char)) is some(byte) and separators.has(byte)) {
+    return :separator
+  }
+
+  if char is '0'..='9' { :digit } else { :other }
+}
+
+// A word is a run of digits, or a run of anything else but separators. Case is ignored, and so are
+// a number's leading zeros.
+pub fn split(label: Str) -> List<Word> {
+  var words = List<Word>()
+  chars = unicode.name_key(label).char_list()
+  for run in chars.chunks_by(kind_of) {
+    match kind_of(run[0]) {
+      :separator => {}
+      :digit => words.push(spell(run[run.find_where(char => char != '0') else (run.size - 1)..]))
+      :other => words.push(spell(run))
+    }
+  }
+
+  words
+}
+
+// A character that an identifier can't hold is written as its code in hex, between underscores.
+// Dropping it instead would give 'Küche' and 'Köche' one identifier, and could leave nothing.
+fn spell(chars: [Char]) -> Word {
+  require not chars.is_empty()
+
+  var spelled = ""
+  for char in chars {
+    if char is 'a'..='z' | '0'..='9' {
+      spelled.push_char(char)
+    } else {
+      spelled.add("_{Int(char).hex(2)}_")
+    }
+  }
+
+  spelled
+}
