@@ -1,0 +1,20 @@
+// The syntax that patterns and templates share: text with placeholders in braces.
+
+// What's wrong with a pattern or a template, in words for its author.
+pub data Mistake { message: Literal }
+
+pub type Piece = text(Text) | placeholder(Text)
+
+// Returns the pieces in order, without the braces. No :text is empty.
+pub fn scan(source: Str) -> List<Piece> {
+  var pieces = List<Piece>(), rest = source
+  loop {
+    (text, after_open) = rest.cut('{')
+    if text.has('}') { fail Mistake { message: "has a closing brace that was never opened" } }
+    if not text.is_empty() { pieces.push(:text(text)) }
+
+    (inside, after_close) = (after_open else return pieces).cut('}')
+    rest = after_close else fail Mistake { message: "has a brace that is never closed" }
+    pieces.push(:placeholder(inside))
+  }
+}
