@@ -1,0 +1,79 @@
+// A template builds an identifier from the words that a pattern captured, as in
+// `site/ahu{unit}/supply_air/temp`. All that could spoil an identifier is refused as the template
+// is read, so building one can't fail.
+import server/store
+import ./placeholders { Mistake }
+import ./words { Segment, Word }
+
+type Part = literal(Segment) | captured(Size)
+
+pub type Template { segments: List<List<Part>>, pub readonly capture_count: Size }
+  claim not @segments.is_empty()
+  claim every parts in @segments { is_buildable(parts, @capture_count) }
+
+pub Template is store.Row
+
+fn is_buildable(parts: [Part], capture_count: Int) -> Bool {
+  not parts.is_empty() and parts.all(part => part is not :captured(index) or index < capture_count)
+}
+
+// `names` are those of the pattern's placeholders. Fails with a Mistake.
+pub fn parse(source: Str, names: [Text]) -> Template {
+  claim if succeeds { result.capture_count == names.size }
+
+  var segments = List<List<Part>>()
+  for segment in source.split('/').list() { segments.push(parse_segment(segment, names)) }
+  Template { segments, capture_count: names.size }
+}
+
+fn parse_segment(source: Str, names: [Text]) -> List<Part> {
+  claim if succeeds { is_buildable(result, names.size) }
+
+  var parts = List<Part>()
+  for piece in placeholders.scan(source) {
+    parts.push(match piece {
+      :text(text) => :literal(Segment.of(text)
+        else fail Mistake { message: "may have only a-z, 0-9, _ and / outside its placeholders" })
+      :placeholder(name) => :captured(names.find(name)
+        else fail Mistake { message: "has a placeholder that the pattern doesn't name" })
+    })
+  }
+
+  if parts.is_empty() { fail Mistake { message: "has an empty segment" } }
+  parts
+}
+
+// How many segments each of its identifiers has.
+pub fn Template.depth(self) -> Size { @segments.size }
+
+// The shape that the spec demands of an identifier.
+pub spec fn is_identifier(text: [u8], max_depth: Int) -> Bool {
+  text.parts('/').size <= max_depth and every segment in text.parts('/') {
+    segment.size > 0
+      and every byte in segment { 'a' <= byte <= 'z' or '0' <= byte <= '9' or byte == '_' }
+  }
+}
+
+pub fn Template.build(self, captures: [Word]) -> Text {
+  require captures.size == @capture_count
+
+  claim is_identifier(result, @depth())
+
+  @segments.map(parts => build_segment(parts, captures)).join("/")
+}
+
+fn build_segment(parts: [Part], captures: [Word]) -> Text {
+  require is_buildable(parts, captures.size)
+
+  claim words.is_segment(result)
+
+  var segment = ""
+  for part in parts {
+    match part {
+      :literal(text) => segment.add(text)
+      :captured(index) => segment.add(captures[index])
+    }
+  }
+
+  segment
+}

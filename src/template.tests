@@ -1,0 +1,27 @@
+const names: List<Text> = ["unit", "point"]
+
+test "a template puts each captured word where it's named" {
+  expect parse(`site/ahu{unit}/{point}`, names).build(["3", "sat"]) == "site/ahu3/sat"
+  expect parse(`{point}_{unit}/{unit}`, names).build(["3", "sat"]) == "sat_3/3"
+  expect parse("outdoor_air", names).build(["3", "sat"]) == "outdoor_air"
+}
+
+test "a template's depth is its number of segments" {
+  expect parse("site", names).depth() == 1
+  expect parse(`site/ahu{unit}/supply_air/temp`, names).depth() == 4
+}
+
+test "a template with an empty segment is refused" {
+  expect parse(each("", "/", "/a", "a/", "a//b"), names) fails Mistake {
+    message: "has an empty segment",
+  }
+}
+
+test "a template with a character that an identifier can't hold is refused" {
+  expect parse(each("Site", "a b", "a-b", "a.b", "küche", "a\n"), names) fails Mistake { .. }
+}
+
+test "a template with an unknown or broken placeholder is refused" {
+  source = each(`{zone}`, `{}`, `{unit:number}`, `{unit`, `unit}`, `{un/it}`)
+  expect parse(source, names) fails Mistake { .. }
+}
