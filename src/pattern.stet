@@ -10,6 +10,7 @@ type Kind = number | letters | either
 
 pub type Pattern { parts: List<Part> }
 pub Pattern is store.Row
+pub Pattern is Equal
 
 // Fails with a Mistake.
 pub fn parse(source: Str) -> Pattern {
@@ -51,8 +52,12 @@ fn parse_capture(inside: Str) -> Capture {
   Capture { name, kind }
 }
 
+pub fn Pattern.capture_count(self) -> Size { @parts.count(part => part is :capture(_)) }
+
 // The placeholders' names, in the order in which `captures` returns their words.
 pub fn Pattern.names(self) -> List<Text> {
+  claim result.size == @capture_count()
+
   @parts.filter_map(part => if part is :capture(capture) { some(copy capture.name) } else { none })
 }
 

@@ -1,7 +1,8 @@
 // The syntax that patterns and templates share: text with placeholders in braces.
+import error
 
 // What's wrong with a pattern or a template, in words for its author.
-pub data Mistake { message: Literal }
+pub data Mistake { message: error.Sentence }
 
 pub type Piece = text(Text) | placeholder(Text)
 
@@ -10,7 +11,10 @@ pub fn scan(source: Str) -> List<Piece> {
   var pieces = List<Piece>(), rest = source
   loop {
     (text, after_open) = rest.cut('{')
-    if text.has('}') { fail Mistake { message: "has a closing brace that was never opened" } }
+    if text.has('}') {
+      fail Mistake { message: "has a closing brace that was never opened" }
+    }
+
     if not text.is_empty() { pieces.push(:text(text)) }
 
     (inside, after_close) = (after_open else return pieces).cut('}')

@@ -1,14 +1,19 @@
 // The routes by which an engineer edits a tenant's rulebook.
+import error
 import json { Json }
 import server/http { Request, Response, SignedIn }
 import server/verbs { Verbs }
 import ./access
-import ./rulebook { Depth }
+import ./rule { Definition, Rule, Source }
+import ./rulebook { Depth, Rejection, RuleName, Rulebook }
 import ./state { database }
 
 pub fn add_routes(edit router: http.Router<Text>) {
   router.read("GET /settings", show_settings)
   router.write("PUT /settings", put_settings)
+  router.read("GET /rules", list_rules)
+  router.write("PUT /rules/:name", put_rule)
+  router.write("DELETE /rules/:name", delete_rule)
 }
 
 data Settings is Json { depth: Depth }
@@ -18,11 +23,72 @@ fn show_settings(caller: SignedIn<Text>) -> Settings {
 }
 
 fn put_settings(caller: SignedIn<Text>, request: Request, settings: Settings) -> Response {
+  edit_rulebook(caller, request, book => {
+    book.set_depth(settings.depth)
+    http.json_of(200, settings)
+  })
+}
+
+data RuleView is Json { name: Text, rank: Int, pattern: Text, template: Text }
+data RuleList is Json { revision: Int, rules: List<RuleView> }
+
+fn view_of(name: Str, rule: Rule) -> RuleView {
+  Definition { rank, pattern, template } = rule.definition
+  RuleView { name, rank, pattern, template }
+}
+
+fn list_rules(caller: SignedIn<Text>) -> RuleList {
+  book = access.viewer_for(caller).rulebook(database.state())
+  rules = book.rules.map((name, rule) => view_of(name, rule))
+  RuleList { revision: book.revision, rules: rules.sorted_by(rule => rule.name[..]) }
+}
+
+data NewRule is Json { rank: Int, pattern: Source, template: Source }
+
+fn put_rule(caller: SignedIn<Text>, request: Request, name: Str, new: NewRule) -> Response {
+  rule_name = error.check_field("name", RuleName.of(name), "must be 1 to 64 of a-z, 0-9 and _")
+  NewRule { rank, pattern, template } = new
+  rule = Rule(Definition { rank, pattern, template }) catch invalid {
+    fail error.with_field(error.bad_request(invalid.message, code: "bad_rule"), invalid.field)
+  }
+
+  edit_rulebook(caller, request, book => {
+    status: u16 = if book.rules.has(rule_name) { 200 } else { 201 }
+    book.put(rule_name, rule)
+    http.json_of(status, view_of(name, rule))
+  })
+}
+
+fn delete_rule(caller: SignedIn<Text>, request: Request, name: RuleName) -> Response {
+  edit_rulebook(caller, request, book => {
+    book.remove(name)
+    http.empty(204)
+  })
+}
+
+// Reads, edits and saves the caller's rulebook in one change.
+fn edit_rulebook(
+  caller: SignedIn<Text>,
+  request: Request,
+  make_edit: pure fn(edit Rulebook) -> Response fails Rejection,
+) -> Response {
   database.write(request, caller, (state, tx) => {
     viewer = access.writer_for(tx)
     var book = viewer.rulebook(state)
-    book.set_depth(settings.depth)
+    response = make_edit(edit book) catch rejection { fail error_for(rejection) }
     viewer.save_rulebook(edit state, book)
-    http.json_of(200, settings)
+    response
   })
+}
+
+fn error_for(rejection: Rejection) -> error.Error {
+  match rejection {
+    :too_deep(rule_depth, depth) => error.conflict(
+      "a template with {rule_depth} segments doesn't fit a depth of {depth}",
+      code: "too_deep",
+    )
+    :too_many_rules =>
+      error.conflict("a tenant may have {rulebook.max_rules} rules", code: "too_many_rules")
+    :no_such_rule => error.not_found("there's no such rule")
+  }
 }

@@ -12,6 +12,7 @@ pub type Template { segments: List<List<Part>>, pub readonly capture_count: Size
   claim every parts in @segments { is_buildable(parts, @capture_count) }
 
 pub Template is store.Row
+pub Template is Equal
 
 fn is_buildable(parts: [Part], capture_count: Int) -> Bool {
   not parts.is_empty() and parts.all(part => part is not :captured(index) or index < capture_count)

@@ -12,9 +12,14 @@ test "a template's depth is its number of segments" {
 }
 
 test "a template with an empty segment is refused" {
-  expect parse(each("", "/", "/a", "a/", "a//b"), names) fails Mistake {
-    message: "has an empty segment",
+  message = {
+    _ = parse(each("", "/", "/a", "a/", "a//b"), names)
+    ""
+  } catch mistake {
+    "{mistake.message}"
   }
+
+  expect message == "has an empty segment"
 }
 
 test "a template with a character that an identifier can't hold is refused" {
