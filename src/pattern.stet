@@ -71,9 +71,18 @@ table Kind.accepts(self, is_number: Bool) -> Bool {
 // Where a match has got to, and how many words it has captured on the way.
 data Progress { part: Size = 0, word: Size = 0, captured: Size = 0 }
 
+spec fn Pattern.is_reachable(self, at: Progress, label: [Word]) -> Bool {
+  at.part <= @parts.size
+    and at.word <= label.size
+    and at.captured == @parts[..at.part].count(part => part is :capture(_))
+}
+
 // Returns the word for each placeholder, or none if the label doesn't match. If it can match in
 // several ways, each * takes as few words as it can, starting with the first.
 pub fn Pattern.captures(self, label: [Word]) -> List<Word>? {
+  claim if result is some(found) { found.size == @capture_count() }
+  claim terminates
+
   var at = Progress {}, positions = List<Size>()
 
   // Only the latest * is ever given another word. Lengthening an earlier one can't help, so this
@@ -81,6 +90,14 @@ pub fn Pattern.captures(self, label: [Word]) -> List<Word>? {
   var after_star: Progress? = none
 
   while at.word < label.size {
+    invariant @is_reachable(at, label) and positions.size == at.captured
+    invariant if after_star is some(star) {
+      @is_reachable(star, label) and star.captured <= at.captured and star.word <= at.word
+    }
+
+    invariant every position in positions { position < label.size }
+    decreases (label.size - (after_star?.word else 0), @parts.size - at.part)
+
     word = label[at.word]
     match @parts.get(at.part) {
       some(:star) => {

@@ -3,6 +3,7 @@ import error
 import server/store
 import ./pattern { Pattern }
 import ./template { Template }
+import ./words { Word }
 
 pub type Source = Text where it.size <= 255
 
@@ -33,3 +34,13 @@ pub fn Rule.new(definition: Definition) -> Rule {
 
 // How many segments each of its identifiers has.
 pub fn Rule.depth(self) -> Size { @template.depth() }
+
+pub fn Rule.rank(self) -> Int { @definition.rank }
+
+// Returns the identifier that this rule builds for a label, or none if it doesn't match.
+pub fn Rule.apply(self, label: [Word]) -> Text? {
+  claim (result is none) == (@pattern.captures(label) is none)
+  claim if result is some(identifier) { template.is_identifier(identifier, @depth()) }
+
+  @template.build(try @pattern.captures(label))
+}

@@ -1,0 +1,157 @@
+// Decides what a label maps to under a rulebook.
+import ./rule { Rule }
+import ./rulebook { Rulebook }
+import ./template
+import ./words { Word }
+
+// `rules` names every matching rule of the best rank, in alphabetical order.
+pub type Outcome =
+  | mapped(identifier: Text, rules: List<Text>)
+  | conflict(rules: List<Text>)
+  | no_match
+
+pub fn map_label(book: Rulebook, label: Str) -> Outcome {
+  claim if result is :mapped(identifier, _) { template.is_identifier(identifier, book.depth) }
+  claim never panics
+
+  decide(book, words.split(label))
+}
+
+// The rule matches the label, and no rule that outranks it does.
+spec fn is_best(book: Rulebook, rule: Rule, label: [Word]) -> Bool {
+  rule.apply(label) is not none and every _, other in book.rules {
+    if other.apply(label) is not none { other.rank() <= rule.rank() }
+  }
+}
+
+// There's a best rule, and every best rule builds this identifier.
+spec fn is_agreed(book: Rulebook, label: [Word], identifier: [u8]) -> Bool {
+  (any _, rule in book.rules { is_best(book, rule, label) }) and every _, rule in book.rules {
+    if is_best(book, rule, label) { rule.apply(label) is some(built) and built == identifier }
+  }
+}
+
+fn decide(book: Rulebook, label: [Word]) -> Outcome {
+  // Two best rules that disagree get the label refused, and both are named.
+  claim every name, rule in book.rules {
+    every other_name, other in book.rules {
+      if is_best(book, rule, label)
+          and is_best(book, other, label)
+          and rule.apply(label) != other.apply(label) {
+        result is :conflict(names) and names.has(name) and names.has(other_name)
+      }
+    }
+  }
+
+  // A best rule that no other best rule disagrees with always gets its way.
+  claim every _, rule in book.rules {
+    if is_best(book, rule, label) and every _, other in book.rules {
+      if is_best(book, other, label) { other.apply(label) == rule.apply(label) }
+    } {
+      result is :mapped(identifier, _) and rule.apply(label) == some(identifier)
+    }
+  }
+
+  // A label is mapped exactly when the best rules agree on its identifier.
+  claim every identifier: Text {
+    is_agreed(book, label, identifier) == (result is :mapped(given, _) and given == identifier)
+  }
+
+  // No rule is blamed for a conflict that it has no part in.
+  claim if result is :conflict(names) {
+    every name in names {
+      book.rules.get(name) is some(rule) and is_best(book, rule, label)
+    }
+  }
+
+  claim (result is :no_match) == every _, rule in book.rules { rule.apply(label) is none }
+  claim if result is :mapped(identifier, _) { template.is_identifier(identifier, book.depth) }
+
+  best = best_matches(book, label)
+  first = best.first() else return :no_match
+  rules = best.map(each => copy each.name).sorted()
+  if best.any(each => each.identifier != first.identifier) { return :conflict(rules: rules) }
+  :mapped(identifier: first.identifier, rules: rules)
+}
+
+data Match { name: Text, rank: Int, identifier: Text }
+
+// Returns the matches of the best rank.
+fn best_matches(book: Rulebook, label: [Word]) -> List<Match> {
+  claim every each in result {
+    book.rules.get(each.name) is some(rule)
+      and is_best(book, rule, label)
+      and rule.apply(label) == some(each.identifier)
+  }
+
+  claim every name, rule in book.rules {
+    if is_best(book, rule, label) {
+      any each in result { each.name == name }
+    }
+  }
+
+  claim result.is_empty() == every _, rule in book.rules { rule.apply(label) is none }
+
+  var best = List<Match>()
+  for name, rule in book.rules {
+    invariant every each in best {
+      each.rank == best[0].rank
+        and book.rules.get(each.name) is some(seen)
+        and seen.rank() == each.rank
+        and seen.apply(label) == some(each.identifier)
+    }
+
+    invariant every seen_name, seen in book.rules {
+      if not _rest.has(seen_name) and seen.apply(label) is not none {
+        not best.is_empty()
+          and seen.rank() <= best[0].rank
+          and (seen.rank() < best[0].rank or any each in best { each.name == seen_name })
+      }
+    }
+
+    if best.first() is some(leader) and rule.rank() < leader.rank { continue }
+    identifier = rule.apply(label) else continue
+    if best.first() is some(leader) and rule.rank() > leader.rank { best.clear() }
+    best.push(Match { name, rank: rule.rank(), identifier })
+  }
+
+  best
+}
+
+// Rulebooks that have the same rules map a label alike, whatever their order, depth and revision.
+pub proof fn same_rules_same_identifier(one: Rulebook, another: Rulebook, label: [Word]) {
+  require one.rules == another.rules
+
+  // This only rules out an identifier that's too large for any memory.
+  require every _, rule in one.rules { rule.apply(label) returns _ }
+  require every _, rule in another.rules { rule.apply(label) returns _ }
+
+  claim if decide(one, label) returns :mapped(identifier, _)
+      and decide(another, label) returns outcome {
+    outcome is :mapped(same, _) and same == identifier
+  }
+
+  if decide(one, label) returns :mapped(identifier, _) {
+    same_rules_agree(one, another, label, identifier)
+  }
+}
+
+proof fn same_rules_agree(one: Rulebook, another: Rulebook, label: [Word], identifier: [u8]) {
+  require one.rules == another.rules
+  require every _, rule in one.rules { rule.apply(label) returns _ }
+
+  claim if is_agreed(one, label, identifier) { is_agreed(another, label, identifier) }
+
+  prove every name, rule in one.rules { another.rules.get(name) == some(rule) }
+  prove every name, rule in another.rules { one.rules.get(name) == some(rule) }
+  prove every _, rule in one.rules { is_best(one, rule, label) == is_best(another, rule, label) }
+  prove every _, rule in another.rules {
+    is_best(one, rule, label) == is_best(another, rule, label)
+  }
+
+  prove every name, rule in one.rules {
+    if is_best(one, rule, label) {
+      another.rules.get(name) is some(twin) and is_best(another, twin, label)
+    }
+  }
+}

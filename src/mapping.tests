@@ -1,0 +1,72 @@
+import ./rule { Definition }
+
+// Each rule is its name, rank, pattern and template.
+fn book_of(rules: [(Str, Int, Str, Str)]) -> Rulebook {
+  var book = Rulebook()
+  for (name, rank, pattern, template) in rules {
+    book.put(name, Rule(Definition { rank, pattern, template }))
+  }
+
+  book
+}
+
+test "the spec's three labels get one identifier" {
+  supply_temp = `site/ahu{unit}/supply_air/temp`
+  book = book_of([
+    ("short", 1, `ahu {unit:number} sat`, supply_temp),
+    ("long", 1, `ahu {unit:number} supply air temp`, supply_temp),
+    ("packed", 1, `supairt {unit:number}`, supply_temp),
+  ])
+  outcome = map_label(book, each("AHU3 SAT", "ahu-03 supply air temp", "SupAirT_3"))
+  expect outcome is :mapped("site/ahu3/supply_air/temp", _)
+}
+
+test "a label that no rule matches is refused" {
+  expect map_label(book_of([]), each("", "sat")) == :no_match
+  expect map_label(book_of([("oat", 1, "oat", "oat")]), each("", "sat")) == :no_match
+}
+
+test "a conflict names all of the best rules, and no others" {
+  book = book_of([
+    ("c", 5, "sat", "x"),
+    ("low", 4, "sat", "z"),
+    ("b", 5, "*", "y"),
+    ("elsewhere", 5, "oat", "z"),
+    ("a", 5, "sat *", "x"),
+  ])
+  expect map_label(book, "SAT") == :conflict(rules: ["a", "b", "c"])
+}
+
+test "tied rules that agree map the label" {
+  book = book_of([("b", 5, `{point}`, `site/{point}`), ("a", 5, "sat", "site/sat")])
+  expect map_label(book, "SAT") == :mapped(identifier: "site/sat", rules: ["a", "b"])
+}
+
+test "a higher rule settles a conflict below it, at any rank" {
+  (low, high) = each((Int.min_value(), -1), (-1, 0), (Int.max_value() - 1, Int.max_value()))
+  book = book_of([("a", low, "*", "x"), ("top", high, "*", "z"), ("b", low, "*", "y")])
+  expect map_label(book, "SAT") == :mapped(identifier: "z", rules: ["top"])
+}
+
+test "a single best rule maps any label at all" (label: Text) {
+  book = book_of([("first_word", 1, `{word} *`, `site/{word}`), ("rest", 0, "*", "site/unnamed")])
+  expect map_label(book, label) is :mapped(_, [_])
+}
+
+type Few = Int where 0 <= it <= 2
+
+test "the order in which rules were written makes no difference" (choices: List<(Few, Few, Few)>) {
+  (patterns, templates) = ([`{a} *`, `* {a}`, `oat {a}`], [`{a}`, "sat", "other"])
+  var rules = List<(Text, Rule)>()
+  for index, (rank, pattern, template) in choices.first_items(20) {
+    definition = Definition { rank, pattern: patterns[pattern], template: templates[template] }
+    rules.push(("r{index}", Rule(definition)))
+  }
+
+  var forward = Rulebook(), backward = Rulebook()
+  for (name, rule) in rules { forward.put(name, rule) }
+  for (name, rule) in rules.reversed() { backward.put(name, rule) }
+  for label in ["sat", "ahu sat", "oat 1", ""] {
+    expect map_label(forward, label) == map_label(backward, label)
+  }
+}
