@@ -5,7 +5,7 @@ import server/http
 import server/private_rows { Private, Reader }
 import server/saved_state { Tx }
 import ./rulebook { Rulebook }
-import ./state { State }
+import ./state { Label, Sighting, State }
 
 // Who is asking. The field is private, so that handlers can't read a row themselves.
 pub check Viewer { reader: Reader }
@@ -33,4 +33,14 @@ pub fn Viewer.rulebook(self, state: State) -> Rulebook {
 
 pub fn Viewer.save_rulebook(self, edit state: State, take book: Rulebook) {
   state.rulebooks.put(@tenant(), Private(@tenant(), book))
+}
+
+pub fn Viewer.has_label(self, state: State, label: Str) -> Bool {
+  state.labels.has((@tenant(), label))
+}
+
+// Does nothing if the label is already known.
+pub fn Viewer.record_label(self, edit state: State, label: Label, now: Moment) {
+  if @has_label(state, label) { return }
+  state.labels.insert((@tenant(), label), Private(@tenant(), Sighting { first_seen: now }))
 }

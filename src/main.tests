@@ -24,6 +24,10 @@ fn put_rule(client: TestClient, name: Str, rank: Int, pattern: Str, template: St
   client.put("/rules/{name}", body.finish())
 }
 
+fn submit(client: TestClient, labels: List<Text>) -> Reply {
+  client.post("/batches", json.object().put("labels", labels).finish())
+}
+
 test "the depth starts at 8, stays from 1 to 32, and survives a crash" {
   with_server(() => {
     ann = sign_up("ann")
@@ -87,6 +91,35 @@ test "of a deep rule and a lower depth that are sent together, only one is saved
   })
 }
 
+test "a batch gets an identifier or a reason for each label, in order" {
+  with_server(() => {
+    ann = sign_up("ann")
+    _ = put_rule(ann, "sat", 1, `ahu {n} sat`, `site/ahu{n}/supply_air/temp`)
+    _ = put_rule(ann, "discharge", 1, `ahu {n} dt`, `ahu{n}/discharge_temp`)
+    _ = put_rule(ann, "delta", 1, `* dt`, "delta_t")
+
+    reply = submit(ann, ["AHU3 SAT", "AHU3 DT", "Boiler", "AHU3 SAT"])
+    expect reply.int_at("revision") == 3 and reply.int_at("results.size") == 4
+    expect reply.json_at("results.0")
+      == `{"label":"AHU3 SAT","identifier":"site/ahu3/supply_air/temp","rules":["sat"]}`
+    expect reply.json_at("results.1")
+      == `{"label":"AHU3 DT","reason":"conflict","rules":["delta","discharge"]}`
+    expect reply.json_at("results.2") == `{"label":"Boiler","reason":"no_match","rules":[]}`
+    expect reply.json_at("results.3") == reply.json_at("results.0")
+  })
+}
+
+test "a batch has up to 1,000 labels of up to 255 bytes" {
+  with_server(() => {
+    ann = sign_up("ann")
+    expect submit(ann, []).int_at("results.size") == 0
+    expect submit(ann, ["", "\u{0}", "a".repeat(255)]).int_at("results.size") == 3
+    expect submit(ann, ["a", "a".repeat(256)]).text_at("field") == "labels[1]"
+    expect submit(ann, List.filled_by(1_000, _ => "a")).status() == 200
+    expect submit(ann, List.filled_by(1_001, _ => "a")).status() == 400
+  })
+}
+
 test "an old session needs the password to delete the account" {
   with_server(() => {
     ann = sign_up("ann")
@@ -100,6 +133,7 @@ test "an old session needs the password to delete the account" {
 fn set_up_customer(name: Str) -> Customer {
   (owner, spare) = (sign_up(name), log_in(name))
   expect put_rule(owner, "{name}_sat", 1, "{name} sat", "{name}/sat").status() == 201
+  expect submit(owner, ["{name} sat", "{name} oat"]).status() == 200
   Customer { people: [owner], leavers: [(spare, spare.new_request("POST", "/logout", ""))] }
 }
 

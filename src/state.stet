@@ -5,19 +5,31 @@ import server/saved_state { Tx }
 import server/store
 import ./rulebook { Rulebook }
 
+const max_labels = 100_000
+
+// A label exactly as its controller spells it.
+pub type Label = Text where it.size <= 255
+
+pub data Sighting { first_seen: Moment }
+
 pub type State {
   // By tenant. A tenant has no row until their first edit.
   pub rulebooks: store.Table<Text, Private<Rulebook>> = store.Table(),
+  // By tenant and label. What a label maps to isn't stored, since it follows from the rules.
+  pub labels: store.Table<(Text, Text), Private<Sighting>> = store.Table(),
 }
 
 pub State is store.Tables
 
 pub const database = saved_state.Database<State>.new()
 
-// Deletes a removed member's data. The library calls it as that member.
-pub fn State.remove_member(edit self, edit tx: Tx, _member_id: Str) {
-  State { rulebooks: _ } = self  // A new table won't compile until it's listed here.
+// Deletes some of a removed member's data, and returns true if there's more. The library calls it
+// as that member.
+pub fn State.remove_member(edit self, edit tx: Tx, _member_id: Str) -> Bool {
+  State { rulebooks: _, labels: _ } = self  // A new table won't compile until it's listed here.
   @rulebooks.remove(tx.user_id)
+  _ = @labels.remove_range(:under(tx.user_id), limit: 1_000)
+  @labels.count_under(tx.user_id) > 0
 }
 
 pub State is saved_state.Stored {
@@ -25,12 +37,24 @@ pub State is saved_state.Stored {
 
   // This runs after every change, whichever route made it. If a rule is broken, nothing is saved.
   fn rules(before: State, after: State, edit tx: Tx) {
-    State { rulebooks } = after  // A new table won't compile until it's listed here.
+    State { rulebooks, labels } = after  // A new table won't compile until it's listed here.
 
     only_own_rulebook = rulebooks.all_changes(before.rulebooks, (tenant, _, row) => {
       tenant == tx.user_id and (row is none or row?.owner == tenant)
     })
 
     tx.guard_rule("a tenant can change only their own rulebook", only_own_rulebook)
+
+    only_own_labels = labels.all_changes(before.labels, ((tenant, _), _, row) => {
+      tenant == tx.user_id and (row is none or row?.owner == tenant)
+    })
+
+    tx.guard_rule("a tenant can change only their own labels", only_own_labels)
+
+    tx.guard_rule(
+      "a tenant has at most 100,000 labels",
+      labels.count_under(tx.user_id) <= max_labels,
+      message: "A tenant may have 100,000 labels. Delete some that are no longer used.",
+    )
   }
 }

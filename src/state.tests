@@ -14,6 +14,15 @@ fn is_allowed(user_id: Str, make_edit: fn(edit State)) -> Bool {
 
 fn add_tenant(edit state: State, tenant: Str) {
   state.rulebooks.put(tenant, Private(tenant, rulebook_of_depths([4])))
+  add_labels(edit state, tenant, 1)
+}
+
+fn add_labels(edit state: State, tenant: Str, count: Int) {
+  for index in 0..count { state.labels.put((tenant, "AHU{index}"), sighting(tenant)) }
+}
+
+fn sighting(owner: Str) -> Private<Sighting> {
+  Private(owner, Sighting { first_seen: Moment.epoch() })
 }
 
 // Returns a new rulebook after each of these depths has been set in turn.
@@ -31,9 +40,24 @@ test "a tenant can change only their own rulebook" {
   expect not is_allowed("bo", state => state.rulebooks.remove("ann"))
 }
 
+test "a tenant can change only their own labels" {
+  expect is_allowed("ann", state => state.labels.remove(("ann", "AHU0")))
+  expect not is_allowed("bo", state => state.labels.remove(("ann", "AHU0")))
+  expect not is_allowed("bo", state => add_labels(edit state, "ann", 2))
+  expect not is_allowed("bo", state => state.labels.put(("bo", "AHU0"), sighting("ann")))
+}
+
+test "a tenant has at most 100,000 labels" {
+  set_time_limit(120s)
+  expect is_allowed("bo", state => add_labels(edit state, "bo", 100_000))
+  expect not is_allowed("bo", state => add_labels(edit state, "bo", 100_001))
+}
+
 test "a removed member's data is deleted, and nobody else's is" {
   var state = State {}, tx = saved_state.fake_tx("ann", Moment.epoch())
   for tenant in ["ann", "bo"] { add_tenant(edit state, tenant) }
-  state.remove_member(edit tx, "ann")
+  add_labels(edit state, "ann", 2_500)
+  while state.remove_member(edit tx, "ann") {}
+  expect state.labels.all().keys() == [("bo", "AHU0")]
   expect state.rulebooks.all().keys() == ["bo"]
 }

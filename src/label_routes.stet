@@ -1,0 +1,52 @@
+// The routes that take a tenant's labels and say what they map to.
+import json { Json }
+import server/http { Request, SignedIn }
+import server/verbs { Verbs }
+import ./access
+import ./mapping { Outcome }
+import ./state { database, Label }
+
+// A full batch fits in this, even with every byte written as a JSON escape.
+const batch_options = http.Options { max_body: 2_000_000 }
+
+pub fn add_routes(edit router: http.Router<Text>) {
+  router.with(batch_options, group => group.write("POST /batches", submit_batch))
+}
+
+// It has an identifier, or else the reason why the label was refused.
+data LabelView is Json { label: Text, identifier: Text?, reason: Reason?, rules: List<Text> }
+type Reason = conflict | no_match
+
+fn view_of(label: Str, take outcome: Outcome) -> LabelView {
+  match take outcome {
+    :mapped(identifier, rules) => LabelView { label, identifier, reason: none, rules }
+    :conflict(rules) => LabelView { label, identifier: none, reason: :conflict, rules }
+    :no_match => LabelView { label, identifier: none, reason: :no_match, rules: [] }
+  }
+}
+
+type BatchLabels = List<Label> where it.size <= 1_000
+data Batch is Json { labels: BatchLabels }
+data BatchResults is Json { revision: Int, results: List<LabelView> }
+
+// The whole batch is mapped under one revision of the rules. Sending it twice does no harm, so it
+// needs no idempotency key, and a repeat is answered under the rules as they are then.
+fn submit_batch(caller: SignedIn<Text>, request: Request, batch: Batch) -> BatchResults {
+  viewer = access.viewer_for(caller)
+  saved = database.state()
+  book = viewer.rulebook(saved)
+  has_new_labels = batch.labels.any(label => not viewer.has_label(saved, label))
+  results = request.compute(() => {
+    batch.labels.map(label => view_of(label, mapping.map_label(book, label)))
+  })
+
+  // Most batches only repeat known labels, and those needn't wait for the disk.
+  if has_new_labels {
+    database.change(caller, (state, tx) => {
+      writer = access.writer_for(tx)
+      for label in batch.labels { writer.record_label(edit state, label, tx.now) }
+    })
+  }
+
+  BatchResults { revision: book.revision, results }
+}
