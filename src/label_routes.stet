@@ -6,8 +6,10 @@ import ./access
 import ./mapping { Outcome }
 import ./state { database, Label }
 
-// A full batch fits in this, even with every byte written as a JSON escape.
-const batch_options = http.Options { max_body: 2_000_000 }
+const batch_options = http.Options {
+  caller_kinds: ["_", "key"],  // A session or a gateway's key. No other route takes a key.
+  max_body: 2_000_000,         // A full batch fits, even with every byte written as a JSON escape.
+}
 
 pub fn add_routes(edit router: http.Router<Text>) {
   router.with(batch_options, group => group.write("POST /batches", submit_batch))

@@ -19,6 +19,13 @@ fn log_in(name: Str) -> TestClient {
     .with_login(anonymous().post("/login", "name={name}&password={name}+password", :form))
 }
 
+// Returns a gateway that has a new key of the tenant's, and that key's id.
+fn add_gateway(tenant: TestClient, name: Str) -> (TestClient, Text) {
+  created = tenant.post("/keys", json.object().put("label", name).finish())
+  gateway = as_user(name).with_header("authorization", "Bearer {created.text_at("key")}")
+  (gateway, created.text_at("id"))
+}
+
 fn put_rule(client: TestClient, name: Str, rank: Int, pattern: Str, template: Str) -> Reply {
   body = json.object().put("rank", rank).put("pattern", pattern).put("template", template)
   client.put("/rules/{name}", body.finish())
@@ -120,10 +127,36 @@ test "a batch has up to 1,000 labels of up to 255 bytes" {
   })
 }
 
-test "an old session needs the password to delete the account" {
+test "a gateway submits labels under its tenant's rules, until its key is revoked" {
+  with_server(() => {
+    ann = sign_up("ann")
+    _ = put_rule(ann, "sat", 1, "sat", "site/sat")
+    (gateway, key_id) = add_gateway(ann, "roof")
+    expect submit(gateway, ["SAT"]).text_at("results.0.identifier") == "site/sat"
+    expect ann.get("/keys").text_at("keys.0.label") == "roof"
+
+    expect sign_up("bo").delete("/keys/{key_id}").status() == 404
+    expect ann.delete("/keys/{key_id}").status() == 204
+    expect submit(gateway, ["SAT"]).status() == 401
+    expect submit(anonymous(), ["SAT"]).status() == 401
+  })
+}
+
+test "a gateway's key ends with its tenant's account" {
+  with_server(() => {
+    ann = sign_up("ann")
+    (gateway, _) = add_gateway(ann, "roof")
+    expect ann.delete("/me").status() == 204
+    expect submit(gateway, ["SAT"]).status() == 401
+  })
+}
+
+test "an old session needs the password to create a key or delete the account" {
   with_server(() => {
     ann = sign_up("ann")
     wait(day)
+    expect ann.post("/keys", `{"label":"roof"}`).status() == 403
+    expect ann.post("/keys", `{"label":"roof","password":"ann password"}`).status() == 201
     expect ann.delete("/me").status() == 403
     expect ann.call("DELETE", "/me", `{"password":"ann password"}`).status() == 204
   })
@@ -133,8 +166,18 @@ test "an old session needs the password to delete the account" {
 fn set_up_customer(name: Str) -> Customer {
   (owner, spare) = (sign_up(name), log_in(name))
   expect put_rule(owner, "{name}_sat", 1, "{name} sat", "{name}/sat").status() == 201
-  expect submit(owner, ["{name} sat", "{name} oat"]).status() == 200
-  Customer { people: [owner], leavers: [(spare, spare.new_request("POST", "/logout", ""))] }
+  (gateway, _) = add_gateway(owner, "{name}_gateway")
+  (retired, retired_id) = add_gateway(owner, "{name}_retired")
+  expect submit(gateway, ["{name} sat", "{name} oat"]).status() == 200
+  expect submit(retired, ["{name} rat"]).status() == 200
+  Customer {
+    people: [owner, gateway],
+    refused: [(gateway, "/* except /batches /healthz /join /login")],
+    leavers: [
+      (spare, spare.new_request("POST", "/logout", "")),
+      (retired, owner.new_request("DELETE", "/keys/{retired_id}", "")),
+    ],
+  }
 }
 
 test "each route keeps tenants apart" {

@@ -1,0 +1,46 @@
+// The keys with which gateways submit labels. A key acts for the tenant who created it, but only on
+// routes that list "key" in their `caller_kinds`. It ends when it's revoked or the tenant leaves.
+import json { Json }
+import server/account
+import server/api_keys
+import server/http { Request, Response, SignedIn }
+import server/members
+import server/verbs { Verbs }
+import ./state { database }
+
+const max_keys = 1_000
+
+pub fn add_routes(edit router: http.Router<Text>) {
+  router.with(members.slow, group => group.write("POST /keys", create))
+  router.read("GET /keys", list)
+  router.write("DELETE /keys/:id", revoke)
+}
+
+data NewKey is Json { label: Text, password: account.Password? }
+
+// A key outlasts its session. So ten minutes after logging in, this takes the password too.
+fn create(caller: SignedIn<Text>, request: Request, new: NewKey) -> Response {
+  api_keys.create(
+    request,
+    caller,
+    new.password,
+    new.label,
+    database,
+    password_grace: 600s,
+    (_, _, key) => http.json_of(201, key),
+    max_keys: max_keys,
+  )
+}
+
+data KeyList is Json { keys: List<api_keys.Key> }
+
+fn list(caller: SignedIn<Text>) -> KeyList {
+  KeyList { keys: api_keys.list(database.members(), :member(caller.id)) }
+}
+
+fn revoke(caller: SignedIn<Text>, request: Request, id: Str) -> Response {
+  database.write(request, caller, (_, tx) => {
+    api_keys.revoke(edit tx, :member(tx.caller_id), id)
+    http.empty(204)
+  })
+}
