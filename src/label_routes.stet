@@ -4,6 +4,7 @@ import server/http { Request, SignedIn }
 import server/verbs { Verbs }
 import ./access
 import ./mapping { Outcome }
+import ./mapping_cache { Answers }
 import ./state { database, Label }
 
 const batch_options = http.Options {
@@ -33,14 +34,11 @@ data BatchResults is Json { revision: Int, results: List<LabelView> }
 
 // The whole batch is mapped under one revision of the rules. Sending it twice does no harm, so it
 // needs no idempotency key, and a repeat is answered under the rules as they are then.
-fn submit_batch(caller: SignedIn<Text>, request: Request, batch: Batch) -> BatchResults {
+fn submit_batch(caller: SignedIn<Text>, batch: Batch) -> BatchResults {
   viewer = access.viewer_for(caller)
   saved = database.state()
-  book = viewer.rulebook(saved)
   has_new_labels = batch.labels.any(label => not viewer.has_label(saved, label))
-  results = request.compute(() => {
-    batch.labels.map(label => view_of(label, mapping.map_label(book, label)))
-  })
+  Answers { revision, outcomes } = mapping_cache.map_labels(viewer, saved, batch.labels)
 
   // Most batches only repeat known labels, and those needn't wait for the disk.
   if has_new_labels {
@@ -50,5 +48,7 @@ fn submit_batch(caller: SignedIn<Text>, request: Request, batch: Batch) -> Batch
     })
   }
 
-  BatchResults { revision: book.revision, results }
+  var results = List<LabelView>()
+  for index, outcome in take outcomes { results.push(view_of(batch.labels[index], outcome)) }
+  BatchResults { revision, results }
 }

@@ -18,8 +18,13 @@ import ./rule_routes
 import ./state { database }
 
 // A stored row can only be read for its owner, once they've signed in or in a change that's made
-// for them. That takes this claim and those in src/access.stet. It doesn't hide the tables' keys.
-claim never uses private_rows.read_as except [access.viewer_for, access.writer_for]
+// for them, and by the store's rules. That takes this claim and those in src/access.stet. It
+// doesn't hide the tables' keys.
+claim never uses private_rows.read_as except [
+  access.viewer_for,
+  access.writer_for,
+  state.State.rules,
+]
 
 fn add_routes(edit router: http.Router<Text>) {
   accounts.add_routes(edit router)

@@ -2,8 +2,11 @@
 import json
 import tasks
 import server/access_test { Customer }
+import server/cached
 import server/request_search
-import server/scenarios { Reply, TestClient, anonymous, as_user, day, kill, start, wait }
+import server/scenarios {
+  Reply, TestClient, anonymous, as_user, becomes_true, day, kill, start, stored_rows, wait,
+}
 import server/two_worlds
 
 with scenarios
@@ -127,6 +130,114 @@ test "a batch has up to 1,000 labels of up to 255 bytes" {
   })
 }
 
+test "a label is worked out once, until its own tenant edits a rule" {
+  with_server(() => {
+    (ann, bo) = (sign_up("ann"), sign_up("bo"))
+    _ = put_rule(ann, "sat", 1, "sat", "first")
+    _ = put_rule(bo, "sat", 1, "sat", "other")
+    for _ in 0..2 {
+      expect submit(ann, ["SAT", "SAT"]).text_at("results.1.identifier") == "first"
+    }
+
+    expect cached.Store.add.calls.size == 1
+
+    // Bo sends the same label at the same revision.
+    expect submit(bo, ["SAT"]).text_at("results.0.identifier") == "other"
+    _ = bo.delete("/rules/sat")
+    expect submit(ann, ["SAT"]).text_at("results.0.identifier") == "first"
+    expect cached.Store.add.calls.size == 2
+
+    _ = put_rule(ann, "sat", 1, "sat", "second")
+    expect submit(ann, ["SAT"]).text_at("results.0.identifier") == "second"
+  })
+}
+
+test "a batch that races an edit sees all of it or none, and later ones see it" {
+  with_server(() => {
+    ann = sign_up("ann")
+    (gateway, _) = add_gateway(ann, "roof")
+    _ = put_rule(ann, "all", 1, "*", "revision1")
+    (first, _, second) = simulate(
+      only: [],
+      () => tasks.all(
+        () => submit(gateway, ["a", "b"]),
+        () => put_rule(ann, "all", 1, "*", "revision2"),
+        () => submit(gateway, ["b", "a"]),
+      ),
+    )
+
+    last = submit(gateway, ["a", "b"])
+    expect last.int_at("revision") == 2
+    for reply in [first, second, last] {
+      for index in 0..2 {
+        expect reply.text_at("results.{index}.identifier") == "revision{reply.int_at("revision")}"
+      }
+    }
+  })
+}
+
+type Few = Int where 0 <= it <= 2
+data ModelRule { rank: Few, matches: Few, builds: Few }
+type Action = put(Few, ModelRule) | delete(Few) | crash
+type Actions = List<Action> where it.size <= 12
+
+// The spec's rule for the label "p0" or "p1". A rule whose `matches` is 2 matches both.
+fn model_result(rules: [ModelRule?], label: Int) -> Text {
+  for rank in [2, 1, 0] {
+    var names = List<Text>(), built = Set<Int>()
+    for index, slot in rules {
+      if slot is some(rule) and rule.rank == rank and (rule.matches == label or rule.matches == 2) {
+        names.push("r{index}")
+        built.add(rule.builds)
+      }
+    }
+
+    result = json.object().put("label", "p{label}")
+    if built.size > 1 {
+      return result.put("reason", "conflict").put("rules", names).finish()
+    }
+
+    if built.size == 1 {
+      return result.put("identifier", "id{built.keys()[0]}").put("rules", names).finish()
+    }
+  }
+
+  json.object()
+    .put("label", "p{label}")
+    .put("reason", "no_match")
+    .put("rules", List<Text>())
+    .finish()
+}
+
+test "through edits and crashes, batches agree with a plain model" (actions: Actions) {
+  with_server(() => {
+    ann = sign_up("ann")
+    var rules: List<ModelRule?> = [none, none, none]
+    for action in actions {
+      match action {
+        :put(index, rule) => {
+          pattern = ["p0", "p1", "p *"][rule.matches]
+          _ = put_rule(ann, "r{index}", rule.rank, pattern, "id{rule.builds}")
+          rules[index] = rule
+        }
+        :delete(index) => {
+          _ = ann.delete("/rules/r{index}")
+          rules[index] = none
+        }
+        :crash => {
+          kill()
+          start([])
+        }
+      }
+
+      reply = submit(ann, ["p0", "p1"])
+      for label in 0..2 {
+        expect reply.json_at("results.{label}") == model_result(rules, label)
+      }
+    }
+  })
+}
+
 test "a gateway submits labels under its tenant's rules, until its key is revoked" {
   with_server(() => {
     ann = sign_up("ann")
@@ -142,12 +253,20 @@ test "a gateway submits labels under its tenant's rules, until its key is revoke
   })
 }
 
-test "a gateway's key ends with its tenant's account" {
+test "a tenant's keys, rules and labels end with their account" {
   with_server(() => {
     ann = sign_up("ann")
     (gateway, _) = add_gateway(ann, "roof")
+    _ = put_rule(ann, "sat", 1, "sat", "site/sat")
+    _ = submit(gateway, ["SAT"])
+    expect stored_rows("rulebooks").size == 1 and stored_rows("labels").size == 1
+
     expect ann.delete("/me").status() == 204
     expect submit(gateway, ["SAT"]).status() == 401
+    expect becomes_true(
+      1m,
+      () => stored_rows("rulebooks").is_empty() and stored_rows("labels").is_empty(),
+    )
   })
 }
 

@@ -1,4 +1,5 @@
 // Decides what a label maps to under a rulebook.
+import json { Json }
 import ./rule { Rule }
 import ./rulebook { Rulebook }
 import ./template
@@ -9,6 +10,8 @@ pub type Outcome =
   | mapped(identifier: Text, rules: List<Text>)
   | conflict(rules: List<Text>)
   | no_match
+
+pub Outcome is Json
 
 pub fn map_label(book: Rulebook, label: Str) -> Outcome {
   claim if result is :mapped(identifier, _) { template.is_identifier(identifier, book.depth) }

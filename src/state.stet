@@ -45,6 +45,18 @@ pub State is saved_state.Stored {
 
     tx.guard_rule("a tenant can change only their own rulebook", only_own_rulebook)
 
+    // Cached mappings are found by revision, so an edit that kept it would leave them in use.
+    revision_rises = rulebooks.all_changes(before.rulebooks, (tenant, old_row, new_row) => {
+      reader = private_rows.read_as(tenant)
+      old_revision = old_row?.read(reader)?.revision else Rulebook().revision
+      match new_row {
+        some(row) => row.read(reader) is some(book) and book.revision > old_revision
+        none => tx.members.get(tenant) is none  // Otherwise the count would start again.
+      }
+    })
+
+    tx.guard_rule("every edit of a rulebook raises its revision", revision_rises)
+
     only_own_labels = labels.all_changes(before.labels, ((tenant, _), _, row) => {
       tenant == tx.user_id and (row is none or row?.owner == tenant)
     })

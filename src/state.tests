@@ -40,6 +40,12 @@ test "a tenant can change only their own rulebook" {
   expect not is_allowed("bo", state => state.rulebooks.remove("ann"))
 }
 
+test "every edit of a rulebook raises its revision" {
+  same_revision = Private("ann", rulebook_of_depths([5]))
+  expect not is_allowed("ann", state => state.rulebooks.put("ann", same_revision))
+  expect not is_allowed("ann", state => state.rulebooks.put("ann", Private("ann", Rulebook())))
+}
+
 test "a tenant can change only their own labels" {
   expect is_allowed("ann", state => state.labels.remove(("ann", "AHU0")))
   expect not is_allowed("bo", state => state.labels.remove(("ann", "AHU0")))
