@@ -44,3 +44,14 @@ pub fn Viewer.record_label(self, edit state: State, label: Label, now: Moment) {
   if @has_label(state, label) { return }
   state.labels.insert((@tenant(), label), Private(@tenant(), Sighting { first_seen: now }))
 }
+
+pub fn Viewer.forget_label(self, edit state: State, label: Str) {
+  state.labels.remove((@tenant(), label))
+}
+
+// Returns none if the label is another tenant's. Lists and downloads call this for each row.
+pub fn Viewer.read_sighting(self, stored: Private<Sighting>) -> Sighting? {
+  claim if result is not none { stored.owner == @reader.owner }
+
+  stored.read(@reader)
+}

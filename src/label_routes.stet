@@ -1,19 +1,28 @@
 // The routes that take a tenant's labels and say what they map to.
+import format
 import json { Json }
-import server/http { Request, SignedIn }
+import server/http { Request, Response, SignedIn }
 import server/verbs { Verbs }
 import ./access
 import ./mapping { Outcome }
 import ./mapping_cache { Answers }
-import ./state { database, Label }
+import ./state { database, Label, Sighting }
 
-const batch_options = http.Options {
-  caller_kinds: ["_", "key"],  // A session or a gateway's key. No other route takes a key.
-  max_body: 2_000_000,         // A full batch fits, even with every byte written as a JSON escape.
-}
+// A full batch fits in this, even with every byte written as a JSON escape.
+const max_batch_bytes = 2_000_000
 
 pub fn add_routes(edit router: http.Router<Text>) {
-  router.with(batch_options, group => group.write("POST /batches", submit_batch))
+  // "_" is a session and "key" is a gateway's key, which no other route takes.
+  router.with(http.Options { max_body: max_batch_bytes, caller_kinds: ["_", "key"] }, group => {
+    group.write("POST /batches", submit_batch)
+  })
+
+  router.with(http.Options { max_body: max_batch_bytes }, group => {
+    group.write("POST /labels/forget", forget_labels)
+  })
+
+  // Finding a page of refusals may take mapping all of a tenant's labels.
+  router.with(http.Options { slow: :finish }, group => group.read("GET /labels", list_labels))
 }
 
 // It has an identifier, or else the reason why the label was refused.
@@ -51,4 +60,35 @@ fn submit_batch(caller: SignedIn<Text>, batch: Batch) -> BatchResults {
   var results = List<LabelView>()
   for index, outcome in take outcomes { results.push(view_of(batch.labels[index], outcome)) }
   BatchResults { revision, results }
+}
+
+type PageSize = Int where 1 <= it <= 1_000
+data Wanted is http.Query { refused: Bool = false, from: Text = "", limit: PageSize = 100 }
+data KnownLabel { result: format.Flat<LabelView>, first_seen: Moment }
+data LabelPage { revision: Int, labels: List<KnownLabel>, next: Text? }
+LabelPage is Json
+
+// Shows an engineer what the labels that gateways have sent map to under today's rules.
+fn list_labels(caller: SignedIn<Text>, request: Request, wanted: Wanted) -> LabelPage {
+  database.read(request, state => {
+    viewer = access.viewer_for(caller)
+    book = viewer.rulebook(state)
+    rows = state.labels.all().under(viewer.tenant())
+    page = rows.page(wanted.from, wanted.limit, ((_, label), stored) => {
+      Sighting { first_seen } = try viewer.read_sighting(stored)
+      outcome = mapping.map_label(book, label)
+      if wanted.refused and outcome is :mapped(_, _) { return none }
+      some(KnownLabel { result: format.Flat { value: view_of(label, outcome) }, first_seen })
+    })
+
+    LabelPage { revision: book.revision, labels: page.items, next: page.next }
+  })
+}
+
+fn forget_labels(caller: SignedIn<Text>, request: Request, batch: Batch) -> Response {
+  database.write(request, caller, (state, tx) => {
+    writer = access.writer_for(tx)
+    for label in batch.labels { writer.forget_label(edit state, label) }
+    http.empty(204)
+  })
 }

@@ -238,6 +238,51 @@ test "through edits and crashes, batches agree with a plain model" (actions: Act
   })
 }
 
+test "an engineer lists the refused labels, and mends a rule or forgets a label to clear them" {
+  with_server(() => {
+    ann = sign_up("ann")
+    _ = put_rule(ann, "sat", 1, "sat", "sat")
+    _ = submit(ann, ["SAT", "Spare", "OAT"])
+    wait(1h)
+    _ = submit(ann, ["OAT"])
+    expect ann.get("/labels").int_at("labels.size") == 3
+
+    first = ann.get("/labels?refused=true&limit=1")
+    expect first.text_at("labels.0.label") == "OAT"
+    expect first.text_at("labels.0.reason") == "no_match"
+    expect first.text_at("labels.0.first_seen").starts_with("2027-03-01T09:")
+    second = ann.get("/labels?refused=true&limit=1&from={first.text_at("next")}")
+    expect second.text_at("labels.0.label") == "Spare" and not second.body.contains("next")
+
+    _ = put_rule(ann, "oat", 1, "oat", "oat")
+    expect ann.post("/labels/forget", `{"labels":["Spare","unknown"]}`).status() == 204
+    expect ann.get("/labels?refused=true").int_at("labels.size") == 0
+    expect ann.get("/labels").text_at("labels.0.identifier") == "oat"
+  })
+}
+
+fn submit_numbered(client: TestClient, i: Int) -> Reply {
+  submit(client, ["shared", "first {i}", "second {i}"])
+}
+
+// This runs many times, each with a different fault: a crash, a power loss, a full disk or a failed
+// sync, at each write and sync in turn.
+test "whatever fails, an answered batch is kept, and no batch is kept in part" {
+  with_server(() => {
+    ann = sign_up("ann")
+    replies = simulate(() => tasks.map_index(3, i => submit_numbered(ann, i)))
+
+    saved = ann.get("/labels")
+    for i, reply in replies {
+      if reply.end is :status(200) { expect saved.contains("first {i}") }
+      expect saved.contains("first {i}") == saved.contains("second {i}")
+    }
+
+    expect tasks.map_index(3, i => submit_numbered(ann, i)).all(reply => reply.status() == 200)
+    expect ann.get("/labels").int_at("labels.size") == 7
+  })
+}
+
 test "a gateway submits labels under its tenant's rules, until its key is revoked" {
   with_server(() => {
     ann = sign_up("ann")
@@ -315,10 +360,8 @@ test "no sequence of requests breaks a rule" (seed: request_search.Seed) {
 test "nobody else can tell what Ann has saved" {
   two_worlds.run(with_server, worlds => {
     (ann, bo) = (set_up_customer("ann").people[0], set_up_customer("bo").people[0])
-    _ = worlds.secretly(
-      owner: ann,
-      outsiders: [bo, anonymous()],
-      () => put_rule(ann, "secret", 2, "*", "secret"),
-    )
+    outsiders = [bo, anonymous()]
+    _ = worlds.secretly(ann, outsiders, () => put_rule(ann, "secret", 2, "*", "secret"))
+    _ = worlds.secretly(ann, outsiders, () => submit(ann, ["secret label"]))
   })
 }

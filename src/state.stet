@@ -66,7 +66,7 @@ pub State is saved_state.Stored {
     tx.guard_rule(
       "a tenant has at most 100,000 labels",
       labels.count_under(tx.user_id) <= max_labels,
-      message: "A tenant may have 100,000 labels. Delete some that are no longer used.",
+      message: "A tenant may have 100,000 labels. Forget some that are no longer used.",
     )
   }
 }
