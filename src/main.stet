@@ -12,6 +12,7 @@ import server/private_rows
 import server/saved_state
 import ./access
 import ./accounts
+import ./download
 import ./key_routes
 import ./label_routes
 import ./rule_routes
@@ -31,6 +32,7 @@ fn add_routes(edit router: http.Router<Text>) {
   key_routes.add_routes(edit router)
   rule_routes.add_routes(edit router)
   label_routes.add_routes(edit router)
+  download.add_routes(edit router)
   router.health("/healthz", () => true)
 }
 

@@ -261,6 +261,35 @@ test "an engineer lists the refused labels, and mends a rule or forgets a label 
   })
 }
 
+test "the download has each mapped label once, under today's rules" {
+  with_server(() => {
+    ann = sign_up("ann")
+    expect ann.get("/mapping.csv?exact=true").body == "label,identifier\r\n"
+
+    _ = put_rule(ann, "sat", 1, `ahu {n} sat`, `ahu{n}/sat`)
+    _ = put_rule(ann, "rival", 1, "ahu 9 *", "rival")
+    _ = submit(ann, ["ahu-03,sat", "AHU9 SAT", "Boiler", "AHU3 SAT", "AHU3 SAT"])
+    header_and_ahu3 = "label,identifier\r\nAHU3 SAT,ahu3/sat\r\n"
+    quoted = "\"ahu-03,sat\",ahu3/sat\r\n"
+    expect ann.get("/mapping.csv?exact=true").body == header_and_ahu3 + quoted
+
+    _ = ann.delete("/rules/rival")
+    reply = ann.get("/mapping.csv?exact=true")
+    expect reply.body == header_and_ahu3 + "AHU9 SAT,ahu9/sat\r\n" + quoted
+    expect reply.header("content-disposition").contains("mapping.csv")
+  })
+}
+
+test "a label can't run as a formula, unless the exact text is asked for" {
+  with_server(() => {
+    ann = sign_up("ann")
+    _ = put_rule(ann, "all", 1, "*", "any")
+    _ = submit(ann, ["=SUM(A1)"])
+    expect ann.get("/mapping.csv").body.contains("'=SUM(A1)")
+    expect ann.get("/mapping.csv?exact=true").body == "label,identifier\r\n=SUM(A1),any\r\n"
+  })
+}
+
 fn submit_numbered(client: TestClient, i: Int) -> Reply {
   submit(client, ["shared", "first {i}", "second {i}"])
 }
