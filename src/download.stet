@@ -8,8 +8,12 @@ import ./access
 import ./mapping
 import ./state { database }
 
+// Mapping 100,000 long labels under 1,000 rules takes more than an export's usual 5 s. Other
+// requests still get their turns meanwhile.
+const options = http.Options { ..exports.long, cpu: 60s }
+
 pub fn add_routes(edit router: http.Router<Text>) {
-  router.with(exports.long, group => group.stream("GET /mapping.csv", send_mapping))
+  router.with(options, group => group.stream("GET /mapping.csv", send_mapping))
 }
 
 // A label comes from a controller, and may look like a formula. So unless `exact` is set, a cell

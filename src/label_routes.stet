@@ -11,12 +11,19 @@ import ./state { database, Label, Sighting }
 // A full batch fits in this, even with every byte written as a JSON escape.
 const max_batch_bytes = 2_000_000
 
-pub fn add_routes(edit router: http.Router<Text>) {
-  // "_" is a session and "key" is a gateway's key, which no other route takes.
-  router.with(http.Options { max_body: max_batch_bytes, caller_kinds: ["_", "key"] }, group => {
-    group.write("POST /batches", submit_batch)
-  })
+const gateway_options = http.Options {
+  // "_" is a session, and "key" is a gateway's key, which no other route takes.
+  caller_kinds: ["_", "key"],
+  max_body: max_batch_bytes,
+  // A full batch usually takes well under a second. One that's far slower ends here with 503,
+  // before the server's 10 s of CPU time would stop it with 500.
+  time_limit: 8s,
+  // The reply may name 1,000 tied rules for each of 1,000 labels.
+  memory: 512 << 20,
+}
 
+pub fn add_routes(edit router: http.Router<Text>) {
+  router.with(gateway_options, group => group.write("POST /batches", submit_batch))
   router.with(http.Options { max_body: max_batch_bytes }, group => {
     group.write("POST /labels/forget", forget_labels)
   })

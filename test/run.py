@@ -1,19 +1,20 @@
 #!/usr/bin/env python3
-# Tests the built server over a real socket and a real disk. It's run in an empty folder, with the
-# program's path in PROGRAM and a free port in PORT.
+# Tests the built server at its largest sizes, over a real socket and a real disk. It's run in an
+# empty folder, with the program's path in PROGRAM and a free port in PORT.
 import http.client
 import json
 import os
 import socket
 import subprocess
 import time
+from concurrent.futures import ThreadPoolExecutor
 
 PORT = int(os.environ["PORT"])
 
 
 def start():
     """Starts the server, and waits until it's listening."""
-    server = subprocess.Popen([os.environ["PROGRAM"]])
+    server = subprocess.Popen([os.environ["PROGRAM"]], stderr=open("server.log", "a"))
     while server.poll() is None:
         try:
             socket.create_connection(("127.0.0.1", PORT)).close()
@@ -41,15 +42,63 @@ def join(name):
     return call(None, "POST", "/join", {"name": name, "password": "a long password"})["token"]
 
 
+def put_rule(token, name, pattern, template, status=201):
+    call(token, "PUT", f"/rules/{name}", {"rank": 0, "pattern": pattern, "template": template}, status)
+
+
+def submit(token, labels, status=200):
+    return call(token, "POST", "/batches", {"labels": labels}, status)
+
+
+def label_of(unit, point):
+    return f"Campus.North.Bldg 4.Floor 2.Plant room 7.Network 1.Device 88.AHU-{unit:02} Point {point}.PV"
+
+
+def fill_tenant(tenant):
+    """Saves 1,000 rules, and has four gateways send 100,000 labels between them."""
+    for point in range(1000):
+        put_rule(tenant, f"p{point}", f"* ahu {{unit:number}} point {point} *", f"site/ahu{{unit}}/p{point}")
+    put_rule(tenant, "one_too_many", "*", "x", 409)
+    keys = [call(tenant, "POST", "/keys", {"label": f"gateway {n}"}, 201)["key"] for n in range(4)]
+
+    def send_unit(unit):
+        results = submit(keys[unit % 4], [label_of(unit, point) for point in range(1000)])["results"]
+        assert [each["identifier"] for each in results] == [f"site/ahu{unit}/p{point}" for point in range(1000)]
+
+    with ThreadPoolExecutor(4) as pool:
+        list(pool.map(send_unit, range(100)))
+
+    # A full tenant takes no new label, and still maps those that it has.
+    submit(keys[0], ["one too many"], 409)
+    send_unit(0)
+
+
+def check_download(tenant):
+    rows = call(tenant, "GET", "/mapping.csv?exact=true").splitlines()
+    expected = [f"{label_of(unit, point)},site/ahu{unit}/p{point}" for unit in range(100) for point in range(1000)]
+    assert rows == ["label,identifier"] + sorted(expected)
+
+
+def check_largest_conflict(tenant):
+    """1,000 rules with the longest names tie on each of 1,000 of the longest labels."""
+    names = [f"{n:064}" for n in range(1000)]
+    for name in names:
+        put_rule(tenant, name, "*", name)
+    results = submit(tenant, ["\x01" * 252 + f"{n:03}" for n in range(1000)])["results"]
+    assert len(results) == 1000 and all(each["reason"] == "conflict" and each["rules"] == names for each in results)
+
+
 server = start()
 try:
     ann = join("ann")
-    call(ann, "PUT", "/settings", {"depth": 4})
+    fill_tenant(ann)
 
     server.kill()
     server.wait()
     server = start()
-    assert call(ann, "GET", "/settings") == {"depth": 4}
+    check_download(ann)
+    assert call(ann, "GET", "/labels?refused=true")["labels"] == []
+    check_largest_conflict(join("bob"))
 
     server.terminate()
     assert server.wait(10) == 0
