@@ -4,6 +4,7 @@
 - **Is a tie refused when the rules agree?** The spec's first line refuses "any label that two equally ranked rules claim", and its detail refuses only those that "build different identifiers". The detail is followed: tied rules that build the same identifier map the label.
 - **Is a tenant one person or several?** The spec doesn't say. A tenant is one account, which anyone can create, and its engineers share that login.
 - **What is "the finished mapping"?** It's taken to be every label that the tenant has submitted and that today's rules map. Refused labels are left out of the download, and don't hold it up.
+- **Do a label's punctuation and leading zeros ever matter?** The spec's `ahu-03` has to become `ahu3`, so both are ignored everywhere. No rule can then tell `Floor -1` from `Floor 1`, or `1.05` from `1.5`, and a site that has such a pair has to rename one.
 
 ## What must always hold
 1. If my best-ranked rules for a label build different identifiers, the label is refused, and the refusal names them.
@@ -12,3 +13,12 @@
 4. The same label under the same rules always gets the same identifier, whatever order I wrote them in.
 5. Once I've edited a rule, I never get a mapping that was made under the old rules.
 6. No other tenant sees or changes my rules or labels, and a gateway's key can only submit labels.
+
+## Other rules
+- Several labels may get the same identifier, since that's what aliases are for.
+- Labels are remembered exactly as they're spelled, whether or not they're refused, and are listed and downloaded in byte order.
+- A batch is taken whole or not at all. One that has an overlong label gets 400, and one that would take the tenant past their quota of labels gets 409. A full tenant's known labels are still mapped.
+- A batch is mapped under the rules as they were when it began. A repeat is mapped again under the current ones, even if it has the same idempotency key.
+- A batch gets 503 after 8 s, and a download gets 500 after 60 s of CPU time. It takes hundreds of rules that are far costlier than usual to reach either.
+- A tenant's keys may have 128 requests open at once, and so may their sessions. Any more get 429.
+- Any accepted write of a rule or of the depth raises the revision, even if it changes nothing.
