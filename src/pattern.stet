@@ -95,7 +95,6 @@ pub fn Pattern.captures(self, label: [Word]) -> List<Word>? {
       @is_reachable(star, label) and star.captured <= at.captured and star.word <= at.word
     }
 
-    invariant every position in positions { position < label.size }
     decreases (label.size - (after_star?.word else 0), @parts.size - at.part)
 
     word = label[at.word]
