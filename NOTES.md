@@ -19,6 +19,7 @@
 - Labels are remembered exactly as they're spelled, whether or not they're refused, and are listed and downloaded in byte order.
 - A batch is taken whole or not at all. One that has an overlong label gets 400, and one that would take the tenant past their quota of labels gets 409. A full tenant's known labels are still mapped.
 - A batch is mapped under the rules as they were when it began. A repeat is mapped again under the current ones, even if it has the same idempotency key.
-- A batch gets 503 after 8 s, and a download gets 500 after 60 s of CPU time. It takes hundreds of rules that are far costlier than usual to reach either.
+- A batch gets 503 after 8 s, a page of labels gets 504 after 30 s, and a download after 60 s. It takes hundreds of rules that are far costlier than usual to reach those.
+- A download gets 507 if it needs over 512 MiB of memory, which takes identifiers of well over 1,000 bytes each.
 - A tenant's keys may have 128 requests open at once, and so may their sessions. Any more get 429.
 - Any accepted write of a rule or of the depth raises the revision, even if it changes nothing.
