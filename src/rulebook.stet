@@ -18,6 +18,7 @@ pub type Rulebook {
   pub readonly revision: Int = 0,
 }
   claim every _, rule in @rules { rule.depth() <= @depth }
+  claim every method { @revision > old @revision or identical(self, old self) }
 
 pub Rulebook is store.Row
 pub Rulebook is Equal
@@ -25,10 +26,17 @@ pub Rulebook is Equal
 // Why an edit was turned down.
 pub type Rejection = too_deep(rule_depth: Size, depth: Depth) | too_many_rules | no_such_rule
 
-pub fn Rulebook.new() -> Rulebook { Rulebook {} }
+pub fn Rulebook.new() -> Rulebook {
+  claim result.rules.is_empty() and result.depth == 8 and result.revision == 0
+
+  Rulebook {}
+}
 
 pub fn Rulebook.set_depth(edit self, depth: Depth) {
+  claim succeeds == every _, rule in old @rules { rule.depth() <= depth }
   claim if succeeds { @depth == depth and @revision > old @revision }
+  claim identical(@rules, old @rules)
+  claim if fails { identical(self, old self) }
 
   for _, rule in @rules {
     if rule.depth() > depth {
@@ -40,9 +48,20 @@ pub fn Rulebook.set_depth(edit self, depth: Depth) {
   @revision += 1
 }
 
+// The depth and every other rule are as they were.
+pub spec fn Rulebook.differs_only_at(self, before: Rulebook, name: [u8]) -> Bool {
+  @depth == before.depth and every other: RuleName {
+    other == name or @rules.get(other) == before.rules.get(other)
+  }
+}
+
 // Adds the rule, or replaces the one that has this name.
 pub fn Rulebook.put(edit self, name: RuleName, take rule: Rule) {
-  claim if succeeds { @revision > old @revision }
+  spec has_room = (old @rules).size < 1_000 or (old @rules).has(name)
+  claim succeeds == (has_room and rule.depth() <= @depth)
+  claim if succeeds { @rules.get(name) == some(rule) and @revision > old @revision }
+  claim @differs_only_at(old self, name)
+  claim if fails { identical(self, old self) }
 
   if rule.depth() > @depth {
     fail Rejection.too_deep(rule_depth: rule.depth(), depth: @depth)
@@ -55,7 +74,10 @@ pub fn Rulebook.put(edit self, name: RuleName, take rule: Rule) {
 }
 
 pub fn Rulebook.remove(edit self, name: RuleName) {
-  claim if succeeds { @revision > old @revision }
+  claim succeeds == (old @rules).has(name)
+  claim if succeeds { not @rules.has(name) and @revision > old @revision }
+  claim @differs_only_at(old self, name)
+  claim if fails { identical(self, old self) }
 
   if @rules.swap_remove(name) is none { fail Rejection.no_such_rule }
   @revision += 1
