@@ -13,17 +13,10 @@ pub type Outcome =
 
 pub Outcome is Json
 
-pub fn map_label(book: Rulebook, label: Str) -> Outcome {
-  claim if result is :mapped(identifier, _) { template.is_identifier(identifier, book.depth) }
-  claim never panics
-
-  decide(book, words.split(label))
-}
-
 // The rule matches the label, and no rule that outranks it does.
 spec fn is_best(book: Rulebook, rule: Rule, label: [Word]) -> Bool {
   rule.apply(label) is not none and every _, other in book.rules {
-    if other.apply(label) is not none { other.rank() <= rule.rank() }
+    if other.apply(label) is not none { other.definition.rank <= rule.definition.rank }
   }
 }
 
@@ -34,7 +27,20 @@ spec fn is_agreed(book: Rulebook, label: [Word], identifier: [u8]) -> Bool {
   }
 }
 
-fn decide(book: Rulebook, label: [Word]) -> Outcome {
+// The names are those of all the best rules and no others, once each and in order.
+spec fn names_best_rules(book: Rulebook, label: [Word], names: [Text]) -> Bool {
+  (every name in names {
+    book.rules.get(name) is some(rule) and is_best(book, rule, label)
+  })
+    and (every name, rule in book.rules {
+      if is_best(book, rule, label) { names.has(name) }
+    })
+    and names.strictly_sorted((a, b) => a < b)
+}
+
+pub fn map_label(book: Rulebook, text: Str) -> Outcome {
+  spec label = words.split(text)
+
   // Two best rules that disagree get the label refused, and both are named.
   claim every name, rule in book.rules {
     every other_name, other in book.rules {
@@ -60,17 +66,13 @@ fn decide(book: Rulebook, label: [Word]) -> Outcome {
     is_agreed(book, label, identifier) == (result is :mapped(given, _) and given == identifier)
   }
 
-  // No rule is blamed for a conflict that it has no part in.
-  claim if result is :conflict(names) {
-    every name in names {
-      book.rules.get(name) is some(rule) and is_best(book, rule, label)
-    }
-  }
+  claim if result is :mapped(_, names) | :conflict(names) { names_best_rules(book, label, names) }
 
   claim (result is :no_match) == every _, rule in book.rules { rule.apply(label) is none }
   claim if result is :mapped(identifier, _) { template.is_identifier(identifier, book.depth) }
+  claim never panics
 
-  best = best_matches(book, label)
+  best = best_matches(book, words.split(text))
   first = best.first() else return :no_match
   rules = best.map(each => copy each.name).sorted()
   if best.any(each => each.identifier != first.identifier) { return :conflict(rules: rules) }
@@ -93,6 +95,7 @@ fn best_matches(book: Rulebook, label: [Word]) -> List<Match> {
     }
   }
 
+  claim result.all_distinct(each => each.name)
   claim result.is_empty() == every _, rule in book.rules { rule.apply(label) is none }
 
   var best = List<Match>()
@@ -104,6 +107,8 @@ fn best_matches(book: Rulebook, label: [Word]) -> List<Match> {
         and seen.apply(label) == some(each.identifier)
     }
 
+    invariant best.all_distinct(each => each.name)
+      and every each in best { not _rest.has(each.name) }
     invariant every seen_name, seen in book.rules {
       if not _rest.has(seen_name) and seen.apply(label) is not none {
         not best.is_empty()
@@ -122,39 +127,44 @@ fn best_matches(book: Rulebook, label: [Word]) -> List<Match> {
 }
 
 // Rulebooks that have the same rules map a label alike, whatever their order, depth and revision.
-pub proof fn same_rules_same_identifier(one: Rulebook, another: Rulebook, label: [Word]) {
+pub proof fn same_rules_same_outcome(one: Rulebook, another: Rulebook, text: Str) {
+  spec label = words.split(text)
+
   require one.rules == another.rules
 
-  // This only rules out an identifier that's too large for any memory.
+  // These only rule out words and identifiers that are too large for any memory.
   require every _, rule in one.rules { rule.apply(label) returns _ }
   require every _, rule in another.rules { rule.apply(label) returns _ }
 
-  claim if decide(one, label) returns :mapped(identifier, _)
-      and decide(another, label) returns outcome {
-    outcome is :mapped(same, _) and same == identifier
+  claim if map_label(one, text) returns outcome and map_label(another, text) returns other {
+    outcome == other
   }
 
-  if decide(one, label) returns :mapped(identifier, _) {
-    same_rules_agree(one, another, label, identifier)
+  if map_label(one, text) returns outcome and map_label(another, text) returns other {
+    same_rules_same_best(one, another, label)
+    same_rules_same_best(another, one, label)
+    if outcome is :mapped(identifier, _) { prove is_agreed(another, label, identifier) }
+    if other is :mapped(identifier, _) { prove is_agreed(one, label, identifier) }
+    if outcome is :mapped(_, names) | :conflict(names)
+        and other is :mapped(_, others) | :conflict(others) {
+      prove every name in names { others.has(name) }
+      prove every name in others { names.has(name) }
+      same_members_sorted(names, others, (a, b) => a < b)
+    }
   }
 }
 
-proof fn same_rules_agree(one: Rulebook, another: Rulebook, label: [Word], identifier: [u8]) {
+proof fn same_rules_same_best(one: Rulebook, another: Rulebook, label: [Word]) {
   require one.rules == another.rules
   require every _, rule in one.rules { rule.apply(label) returns _ }
 
-  claim if is_agreed(one, label, identifier) { is_agreed(another, label, identifier) }
+  claim every name, rule in one.rules {
+    another.rules.get(name) is some(twin)
+      and twin.apply(label) == rule.apply(label)
+      and is_best(another, twin, label) == is_best(one, rule, label)
+  }
 
   prove every name, rule in one.rules { another.rules.get(name) == some(rule) }
   prove every name, rule in another.rules { one.rules.get(name) == some(rule) }
   prove every _, rule in one.rules { is_best(one, rule, label) == is_best(another, rule, label) }
-  prove every _, rule in another.rules {
-    is_best(one, rule, label) == is_best(another, rule, label)
-  }
-
-  prove every name, rule in one.rules {
-    if is_best(one, rule, label) {
-      another.rules.get(name) is some(twin) and is_best(another, twin, label)
-    }
-  }
 }
