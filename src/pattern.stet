@@ -1,5 +1,7 @@
 // A pattern says which labels a rule matches, as in `ahu {unit:number} sat *`. It's compared with
 // the whole label, a word at a time.
+part proofs/pattern
+
 import server/store
 import ./placeholders { Mistake }
 import ./words { Word }
@@ -57,6 +59,11 @@ pub fn Pattern.capture_count(self) -> Size { @parts.count(part => part is :captu
 // The placeholders' names, in the order in which `captures` returns their words.
 pub fn Pattern.names(self) -> List<Text> {
   claim result.size == @capture_count()
+  claim every index, part in @parts {
+    if part is :capture(capture) {
+      result[@parts[..index].count(earlier => earlier is :capture(_))] == capture.name
+    }
+  }
 
   @parts.filter_map(part => if part is :capture(capture) { some(copy capture.name) } else { none })
 }
@@ -68,18 +75,46 @@ table Kind.accepts(self, is_number: Bool) -> Bool {
   _        | _     => false
 }
 
+// What it means to match, written the slow way: the words that the parts from `part` on capture
+// from the words from `word` on, or none if they don't match.
+pub spec fn Pattern.match_from(self, label: [Word], part: Int, word: Int) -> List<Word>? {
+  decreases @parts.size - part + label.size - word
+
+  if not (0 <= part <= @parts.size and 0 <= word <= label.size) { return none }
+  if part == @parts.size {
+    return if word == label.size { [] } else { none }
+  }
+
+  // A * takes no more words if the rest can match without, and otherwise it takes one more.
+  if @parts[part] is :star {
+    if @match_from(label, part + 1, word) is some(found) { return found }
+    return if word < label.size { @match_from(label, part, word + 1) } else { none }
+  }
+
+  if word == label.size or not fits(@parts[part], label[word]) { return none }
+  rest = try @match_from(label, part + 1, word + 1)
+  if @parts[part] is :capture(_) { [label[word]] + rest } else { rest }
+}
+
+spec fn fits(part: Part, word: Word) -> Bool {
+  match part {
+    :literal(literal) => literal == word
+    :capture(capture) => match capture.kind {
+      :number => '0' <= word[0] <= '9'
+      :letters => not ('0' <= word[0] <= '9')
+      :either => true
+    }
+    :star => true
+  }
+}
+
 // Where a match has got to, and how many words it has captured on the way.
 data Progress { part: Size = 0, word: Size = 0, captured: Size = 0 }
-
-spec fn Pattern.is_reachable(self, at: Progress, label: [Word]) -> Bool {
-  at.part <= @parts.size
-    and at.word <= label.size
-    and at.captured == @parts[..at.part].count(part => part is :capture(_))
-}
 
 // Returns the word for each placeholder, or none if the label doesn't match. If it can match in
 // several ways, each * takes as few words as it can, starting with the first.
 pub fn Pattern.captures(self, label: [Word]) -> List<Word>? {
+  claim result == @match_from(label, 0, 0)
   claim if result is some(found) { found.size == @capture_count() }
   claim terminates
 
@@ -95,8 +130,12 @@ pub fn Pattern.captures(self, label: [Word]) -> List<Word>? {
       @is_reachable(star, label) and star.captured <= at.captured and star.word <= at.word
     }
 
+    invariant @has_lost_no_match(label, at, after_star, positions)
     decreases (label.size - (after_star?.word else 0), @parts.size - at.part)
 
+    proof later_match_advances(self, label, at.part, at.word + 1)
+    proof star_matches_later(self, label, at.part, at.word + 1)
+    proof star_matches_later(self, label, at.part, at.word)
     word = label[at.word]
     match @parts.get(at.part) {
       some(:star) => {
@@ -112,6 +151,7 @@ pub fn Pattern.captures(self, label: [Word]) -> List<Word>? {
       }
       else => {
         at = try after_star
+        proof star_matches_later(self, label, at.part - 1, at.word + 2)
         at.word += 1
         after_star = at
         positions.truncate(at.captured)
@@ -119,6 +159,7 @@ pub fn Pattern.captures(self, label: [Word]) -> List<Word>? {
     }
   }
 
+  proof only_stars_match_nothing(self, label, at.part)
   if not @parts[at.part..].all(part => part is :star) { return none }
   positions.map(position => copy label[position])
 }
