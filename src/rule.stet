@@ -2,6 +2,7 @@
 import error
 import server/store
 import ./pattern { Pattern }
+import ./placeholders
 import ./template { Template }
 import ./words { Word }
 
@@ -20,6 +21,11 @@ pub data Invalid { field: Literal, message: error.Sentence }
 
 pub fn Rule.new(definition: Definition) -> Rule {
   claim if succeeds { result.definition == definition }
+  claim if succeeds { result.pattern == pattern.parse(definition.pattern) }
+  claim if succeeds {
+    result.template.filled_with(result.pattern.names().map(name => placeholders.braced(name)))
+      == definition.template
+  }
 
   matcher = pattern.parse(definition.pattern) catch mistake {
     fail Invalid { field: "pattern", message: mistake.message }
@@ -39,7 +45,11 @@ pub fn Rule.rank(self) -> Int { @definition.rank }
 
 // Returns the identifier that this rule builds for a label, or none if it doesn't match.
 pub fn Rule.apply(self, label: [Word]) -> Text? {
-  claim (result is none) == (@pattern.captures(label) is none)
+  claim match @pattern.match_from(label, 0, 0) {
+    some(found) => result is some(identifier) and identifier == @template.filled_with(found)
+    none => result is none
+  }
+
   claim if result is some(identifier) { template.is_identifier(identifier, @depth()) }
 
   @template.build(try @pattern.captures(label))

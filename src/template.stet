@@ -2,7 +2,7 @@
 // `site/ahu{unit}/supply_air/temp`. All that could spoil an identifier is refused as the template
 // is read, so building one can't fail.
 import server/store
-import ./placeholders { Mistake }
+import ./placeholders { Mistake, braced }
 import ./words { Segment, Word }
 
 type Part = literal(Segment) | captured(Size)
@@ -18,17 +18,48 @@ fn is_buildable(parts: [Part], capture_count: Int) -> Bool {
   not parts.is_empty() and parts.all(part => part is not :captured(index) or index < capture_count)
 }
 
+// The template's text, with `fillings[i]` wherever it has the pattern's placeholder number i.
+pub spec fn Template.filled_with(self, fillings: [[u8]]) -> [u8] {
+  @segments.map(parts => filled_segment(parts, fillings)).join("/")
+}
+
+spec fn filled_segment(parts: [Part], fillings: [[u8]]) -> [u8] {
+  parts.flat_map(part => filled_part(part, fillings))
+}
+
+spec fn filled_part(part: Part, fillings: [[u8]]) -> [u8] {
+  match part {
+    :literal(text) => text
+    :captured(index) => fillings.get(index) else []
+  }
+}
+
 // `names` are those of the pattern's placeholders. Fails with a Mistake.
 pub fn parse(source: Str, names: [Text]) -> Template {
   claim if succeeds { result.capture_count == names.size }
 
+  // Putting each placeholder back gives the source, so `build` puts each word where it was named.
+  claim if succeeds {
+    result.filled_with(names.map(name => braced(name))) == source
+  }
+
   var segments = List<List<Part>>()
-  for segment in source.split('/').list() { segments.push(parse_segment(segment, names)) }
+  for index, segment in source.split('/').list() {
+    invariant segments.map(parts => filled_segment(parts, names.map(name => braced(name))))
+      == source.parts('/')[..index]
+
+    segments.push(parse_segment(segment, names))
+  }
+
+  proof parts_rejoin(source, source.parts('/'), "/")
   Template { segments, capture_count: names.size }
 }
 
 fn parse_segment(source: Str, names: [Text]) -> List<Part> {
   claim if succeeds { is_buildable(result, names.size) }
+  claim if succeeds {
+    filled_segment(result, names.map(name => braced(name))) == source
+  }
 
   var parts = List<Part>()
   for piece in placeholders.scan(source) {
@@ -58,7 +89,9 @@ pub spec fn is_identifier(text: [u8], max_depth: Int) -> Bool {
 pub fn Template.build(self, captures: [Word]) -> Text {
   require captures.size == @capture_count
 
+  claim result == @filled_with(captures)
   claim is_identifier(result, @depth())
+  claim result.parts('/').size == @depth()
 
   @segments.map(parts => build_segment(parts, captures)).join("/")
 }
@@ -66,6 +99,7 @@ pub fn Template.build(self, captures: [Word]) -> Text {
 fn build_segment(parts: [Part], captures: [Word]) -> Text {
   require is_buildable(parts, captures.size)
 
+  claim result == filled_segment(parts, captures)
   claim words.is_segment(result)
 
   var segment = ""
