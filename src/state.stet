@@ -27,6 +27,8 @@ pub const database = saved_state.Database<State>.new()
 // as that member.
 pub fn State.remove_member(edit self, edit tx: Tx, _member_id: Str) -> Bool {
   State { rulebooks: _, labels: _ } = self  // A new table won't compile until it's listed here.
+  if tx.members.get(tx.user_id) is not none { panic("a member is removed before their data is") }
+
   @rulebooks.remove(tx.user_id)
   _ = @labels.remove_range(:under(tx.user_id), limit: 1_000)
   @labels.count_under(tx.user_id) > 0
@@ -43,7 +45,9 @@ pub State is saved_state.Stored {
       tenant == tx.user_id and (row is none or row?.owner == tenant)
     })
 
-    tx.guard_rule("a tenant can change only their own rulebook", only_own_rulebook)
+    kept_own_rulebook =
+      tx.keeps_rule("a tenant can change only their own rulebook", only_own_rulebook)
+    proved require kept_own_rulebook
 
     // Cached mappings are found by revision, so an edit that kept it would leave them in use.
     revision_rises = rulebooks.all_changes(before.rulebooks, (tenant, old_row, new_row) => {
@@ -55,13 +59,16 @@ pub State is saved_state.Stored {
       }
     })
 
-    tx.guard_rule("every edit of a rulebook raises its revision", revision_rises)
+    kept_revision_rises =
+      tx.keeps_rule("every edit of a rulebook raises its revision", revision_rises)
+    proved require kept_revision_rises
 
     only_own_labels = labels.all_changes(before.labels, ((tenant, _), _, row) => {
       tenant == tx.user_id and (row is none or row?.owner == tenant)
     })
 
-    tx.guard_rule("a tenant can change only their own labels", only_own_labels)
+    kept_own_labels = tx.keeps_rule("a tenant can change only their own labels", only_own_labels)
+    proved require kept_own_labels
 
     tx.guard_rule(
       "a tenant has at most 100,000 labels",

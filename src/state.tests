@@ -1,5 +1,6 @@
 // These tests break each rule in `State.rules` on purpose. The routes never do, so nothing else
 // would notice if a rule were weakened or removed.
+import server/members
 
 // Returns whether the rules let `user_id` make this edit, starting from a State in which Ann has
 // some data.
@@ -44,6 +45,22 @@ test "every edit of a rulebook raises its revision" {
   same_revision = Private("ann", rulebook_of_depths([5]))
   expect not is_allowed("ann", state => state.rulebooks.put("ann", same_revision))
   expect not is_allowed("ann", state => state.rulebooks.put("ann", Private("ann", Rulebook())))
+}
+
+// Their revisions would start again, and find the mappings that were cached the first time.
+test "a rulebook can't be deleted while its tenant is a member" {
+  var before = State {}, joining = saved_state.fake_tx("", Moment.epoch())
+  id = members.add_account(edit joining, "ann", members.no_password(), database).id
+  add_tenant(edit before, id)
+
+  var tx = saved_state.fake_tx(id, Moment.epoch())
+  is_member = each(true, false)
+  if is_member { tx.members = joining.members }
+
+  var after = copy before
+  after.rulebooks.remove(id)
+  saved_state.run_rules(before, after, edit tx)
+  expect (tx.broken_rule is none) == not is_member
 }
 
 test "a tenant can change only their own labels" {
