@@ -7,6 +7,7 @@ import tasks
 import server/cached
 import ./access { Viewer }
 import ./mapping { Outcome }
+import ./rulebook { Rulebook }
 import ./state { Label, State }
 
 data Question is Json { tenant: Text, revision: Int, label: Text }
@@ -15,17 +16,43 @@ data Question is Json { tenant: Text, revision: Int, label: Text }
 pub data Answers { revision: Int, outcomes: List<Outcome> }
 
 pub fn map_labels(viewer: Viewer, state: State, labels: [Label]) -> Answers {
+  // Each label is looked up in turn, for this tenant and under the rulebook in this state.
+  claim before outcome_of(tenant, book, label) {
+    tenant == viewer.tenant()
+      and identical(book, viewer.rulebook(state))
+      and labels.get(outcome_of.calls.size) == some(label)
+  }
+
+  claim if succeeds { result.revision == viewer.rulebook(state).revision }
+  claim if succeeds {
+    result.outcomes.map(outcome => some(outcome)) == outcome_of.calls.map(call => call.result)
+  }
+
+  claim if succeeds { result.outcomes.size == labels.size }
+
   book = viewer.rulebook(state)
   var outcomes = List<Outcome>()
   for label in labels {
     if not tasks.yield_now() { fail error.unavailable("the batch ran out of time") }
-
-    // Entries never go stale, so they only end early to make room for others.
-    question = Question { tenant: viewer.tenant(), revision: book.revision, label }
-    outcomes.push(
-      cached.any_answer("outcomes", forever, question, () => mapping.map_label(book, label))
-    )
+    outcomes.push(outcome_of(viewer.tenant(), book, label))
   }
 
   Answers { revision: book.revision, outcomes }
+}
+
+fn outcome_of(tenant: Str, book: Rulebook, label: Label) -> Outcome {
+  // An entry's key has all that its outcome depends on, since src/state.stet proves that a tenant
+  // never has two rulebooks with one revision.
+  claim before cached.any_answer<Question, Outcome>(_, _, asked, _) {
+    asked.tenant == tenant and asked.revision == book.revision and asked.label == label
+  }
+
+  claim before mapping.map_label(used, text) { identical(used, book) and text == label }
+  claim if succeeds {
+    any cached.any_answer<Question, Outcome>(_, _, _, _) returned outcome { outcome == result }
+  }
+
+  // Entries never go stale, so they only end early to make room for others.
+  question = Question { tenant, revision: book.revision, label }
+  cached.any_answer("outcomes", forever, question, () => mapping.map_label(book, label))
 }
