@@ -8,3 +8,4 @@ limits src/main.stet
   may edit ($DATA or data) including $MORE_DATA
   only src/mapping_cache may use cached.any_answer
   nobody may use saved_state.Tx.skip_proof
+  only src/access, src/state may use server/store

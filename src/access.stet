@@ -1,9 +1,10 @@
 // Who may see what. A tenant may do anything with their own rows, and nothing with another's.
-// Handlers look inside rows only through these functions.
+// Handlers reach the tables only through these functions, which package.stet enforces.
 
 import server/http
 import server/private_rows { Private, Reader }
 import server/saved_state { Tx }
+import server/store
 import ./rulebook { Rulebook }
 import ./state { Label, Sighting, State }
 
@@ -27,31 +28,87 @@ pub fn Viewer.tenant(self) -> Str { @reader.owner }
 
 // Returns the viewer's rulebook, which is a new one if they've never edited it.
 pub fn Viewer.rulebook(self, state: State) -> Rulebook {
+  claim identical(result, state.rulebooks.row(@reader.owner)?.read(@reader) else Rulebook())
+
   stored = state.rulebooks.get(@tenant()) else return Rulebook()
   stored.read(@reader) else panic("a rulebook is stored under its owner's id")
 }
 
 pub fn Viewer.save_rulebook(self, edit state: State, take book: Rulebook) {
+  claim identical(@rulebook(state), book)
+
   state.rulebooks.put(@tenant(), Private(@tenant(), book))
 }
 
 pub fn Viewer.has_label(self, state: State, label: Str) -> Bool {
+  claim result == (state.labels.row((@reader.owner, label)) is not none)
+
   state.labels.has((@tenant(), label))
 }
 
 // Does nothing if the label is already known.
 pub fn Viewer.record_label(self, edit state: State, label: Label, now: Moment) {
+  claim @has_label(state, label)
+  claim state.labels.differs_only_at(old state.labels, (@reader.owner, label))
+
   if @has_label(state, label) { return }
   state.labels.insert((@tenant(), label), Private(@tenant(), Sighting { first_seen: now }))
 }
 
 pub fn Viewer.forget_label(self, edit state: State, label: Str) {
+  claim not @has_label(state, label)
+  claim state.labels.differs_only_at(old state.labels, (@reader.owner, label))
+
   state.labels.remove((@tenant(), label))
 }
 
-// Returns none if the label is another tenant's. Lists and downloads call this for each row.
-pub fn Viewer.read_sighting(self, stored: Private<Sighting>) -> Sighting? {
-  claim if result is not none { stored.owner == @reader.owner }
+// Returns all of the viewer's labels, in byte order.
+pub fn Viewer.labels(self, state: State) -> List<Text> {
+  claim every label: Text {
+    result.has(label) == (state.labels.row((@reader.owner, label)) is not none)
+  }
 
-  stored.read(@reader)
+  claim result.strictly_sorted((one, another) => one < another)
+
+  state.labels.all().under(@tenant()).keys().map(((_, label)) => copy label)
+}
+
+// Returns a page of the viewer's labels, without those for which `to_item` returns none.
+pub fn Viewer.page_of_labels<Item: Owned>(
+  self,
+  state: State,
+  cursor: Str,
+  limit: Int,
+  to_item: fn(Str, Sighting) -> Item?,
+) -> store.Page<Item> {
+  claim every item in result.items {
+    any label: Text {
+      state.labels.row((@reader.owner, label))?.read(@reader) is some(sighting)
+        and identical(to_item(label, sighting), some(item))
+    }
+  }
+
+  rows = state.labels.all().under(@tenant())
+  rows.page(cursor, limit, ((_, label), stored) => to_item(label, try stored.read(@reader)))
+}
+
+// However two states differ in other tenants' rows, the viewer reads the same from both.
+pub proof fn others_are_hidden(viewer: Viewer, one: State, another: State, label: Text) {
+  spec tenant = viewer.reader.owner
+
+  require identical(one.rulebooks.row(tenant), another.rulebooks.row(tenant))
+  require one.rulebooks.row(tenant) is not some(row) or row.owner == tenant  // by `State.rules`
+  require every own: Text {
+    identical(one.labels.row((tenant, own)), another.labels.row((tenant, own)))
+  }
+
+  claim identical(viewer.rulebook(one), viewer.rulebook(another))
+  claim viewer.has_label(one, label) == viewer.has_label(another, label)
+  claim viewer.labels(one) == viewer.labels(another)
+
+  if viewer.labels(one) returns these and viewer.labels(another) returns those {
+    prove every each in these { those.has(each) }
+    prove every each in those { these.has(each) }
+    same_members_sorted(these, those, (one_label, other) => one_label < other)
+  }
 }

@@ -31,9 +31,7 @@ fn send_mapping(caller: SignedIn<Text>, request: Request, wanted: Wanted) -> Res
     }
 
     sheet.write_row(["label", "identifier"])
-    for row in state.labels.all().under(viewer.tenant()) {
-      if viewer.read_sighting(row.value()) is none { continue }
-      (_, label) = row.key()
+    for label in viewer.labels(state) {
       if mapping.map_label(book, label) is :mapped(identifier, _) {
         sheet.write_row([label, identifier])
       }

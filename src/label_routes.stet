@@ -80,9 +80,8 @@ fn list_labels(caller: SignedIn<Text>, request: Request, wanted: Wanted) -> Labe
   database.read(request, state => {
     viewer = access.viewer_for(caller)
     book = viewer.rulebook(state)
-    rows = state.labels.all().under(viewer.tenant())
-    page = rows.page(wanted.from, wanted.limit, ((_, label), stored) => {
-      Sighting { first_seen } = try viewer.read_sighting(stored)
+    page = viewer.page_of_labels(state, wanted.from, wanted.limit, (label, sighting) => {
+      Sighting { first_seen } = sighting
       outcome = mapping.map_label(book, label)
       if wanted.refused and outcome is :mapped(_, _) { return none }
       some(KnownLabel { result: format.Flat { value: view_of(label, outcome) }, first_seen })
