@@ -5,6 +5,7 @@ import server/sheets
 import server/verbs { Verbs }
 import ./access
 import ./mapping
+import ./rulebook { Rulebook }
 import ./state { database }
 
 // Mapping 100,000 labels under 1,000 rules takes seconds, and the sheet is built in memory. Other
@@ -23,7 +24,6 @@ data Wanted is http.Query { exact: Bool = false }
 fn send_mapping(caller: SignedIn<Text>, request: Request, wanted: Wanted) -> Response {
   database.read(request, state => {
     viewer = access.viewer_for(caller)
-    book = viewer.rulebook(state)
     var sheet = if wanted.exact {
       csv.Writer.for_programs(',')
     } else {
@@ -31,12 +31,29 @@ fn send_mapping(caller: SignedIn<Text>, request: Request, wanted: Wanted) -> Res
     }
 
     sheet.write_row(["label", "identifier"])
-    for label in viewer.labels(state) {
-      if mapping.map_label(book, label) is :mapped(identifier, _) {
-        sheet.write_row([label, identifier])
-      }
-    }
-
+    write_mappings(edit sheet, viewer.rulebook(state), viewer.labels(state))
     sheets.download("mapping.csv", sheet)
   })
+}
+
+fn write_mappings(edit sheet: csv.Writer, book: Rulebook, labels: [Text]) {
+  // Each row is a mapped label with its identifier, and no mapped label is left out.
+  claim before csv.Writer.write_row(_, cells) {
+    cells is [label, identifier]
+      and labels.has(label)
+      and mapping.map_label(book, label) is :mapped(built, _)
+      and built == identifier
+  }
+
+  claim every label in labels {
+    if mapping.map_label(book, label) is :mapped(_, _) {
+      any csv.Writer.write_row(_, cells) returned _ { cells is [written, _] and written == label }
+    }
+  }
+
+  for label in labels {
+    if mapping.map_label(book, label) is :mapped(identifier, _) {
+      sheet.write_row([label, identifier])
+    }
+  }
 }

@@ -6,6 +6,7 @@ import server/verbs { Verbs }
 import ./access
 import ./mapping { Outcome }
 import ./mapping_cache { Answers }
+import ./rulebook { Rulebook }
 import ./state { database, Label, Sighting }
 
 // A full batch fits in this, even with every byte written as a JSON escape.
@@ -36,7 +37,18 @@ pub fn add_routes(edit router: http.Router<Text>) {
 data LabelView is Json { label: Text, identifier: Text?, reason: Reason?, rules: List<Text> }
 type Reason = conflict | no_match
 
+spec fn LabelView.shows(self, label: Str, outcome: Outcome) -> Bool {
+  @label == label and match outcome {
+    :mapped(identifier, rules) =>
+      @identifier == some(identifier) and @reason is none and @rules == rules
+    :conflict(rules) => @identifier is none and @reason is some(:conflict) and @rules == rules
+    :no_match => @identifier is none and @reason is some(:no_match) and @rules.is_empty()
+  }
+}
+
 fn view_of(label: Str, take outcome: Outcome) -> LabelView {
+  claim result.shows(label, outcome)
+
   match take outcome {
     :mapped(identifier, rules) => LabelView { label, identifier, reason: none, rules }
     :conflict(rules) => LabelView { label, identifier: none, reason: :conflict, rules }
@@ -51,6 +63,21 @@ data BatchResults is Json { revision: Int, results: List<LabelView> }
 // The whole batch is mapped under one revision of the rules. Sending it twice does no harm, so it
 // needs no idempotency key, and a repeat is answered under the rules as they are then.
 fn submit_batch(caller: SignedIn<Text>, batch: Batch) -> BatchResults {
+  claim before mapping_cache.map_labels(asker, _, labels) {
+    asker.tenant() == caller.id and labels == batch.labels
+  }
+
+  claim if succeeds {
+    any mapping_cache.map_labels(_, _, _) returned answers {
+      result.revision == answers.revision
+        and result.results.size == batch.labels.size
+        and answers.outcomes.size == batch.labels.size
+        and every index, view in result.results {
+          view.shows(batch.labels[index], answers.outcomes[index])
+        }
+    }
+  }
+
   viewer = access.viewer_for(caller)
   saved = database.state()
   has_new_labels = batch.labels.any(label => not viewer.has_label(saved, label))
@@ -81,14 +108,26 @@ fn list_labels(caller: SignedIn<Text>, request: Request, wanted: Wanted) -> Labe
     viewer = access.viewer_for(caller)
     book = viewer.rulebook(state)
     page = viewer.page_of_labels(state, wanted.from, wanted.limit, (label, sighting) => {
-      Sighting { first_seen } = sighting
-      outcome = mapping.map_label(book, label)
-      if wanted.refused and outcome is :mapped(_, _) { return none }
-      some(KnownLabel { result: format.Flat { value: view_of(label, outcome) }, first_seen })
+      listed(book, label, sighting, wanted.refused)
     })
 
     LabelPage { revision: book.revision, labels: page.items, next: page.next }
   })
+}
+
+// Returns none if the list leaves this label out.
+fn listed(book: Rulebook, label: Str, sighting: Sighting, only_refused: Bool) -> KnownLabel? {
+  claim (result is none) == (only_refused and mapping.map_label(book, label) is :mapped(_, _))
+  claim if result is some(known) {
+    known.result.value.shows(label, mapping.map_label(book, label))
+  }
+
+  outcome = mapping.map_label(book, label)
+  if only_refused and outcome is :mapped(_, _) { return none }
+  KnownLabel {
+    result: format.Flat { value: view_of(label, outcome) },
+    first_seen: sighting.first_seen,
+  }
 }
 
 fn forget_labels(caller: SignedIn<Text>, request: Request, batch: Batch) -> Response {
