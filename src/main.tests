@@ -38,6 +38,10 @@ fn submit(client: TestClient, labels: List<Text>) -> Reply {
   client.post("/batches", json.object().put("labels", labels).finish())
 }
 
+fn forget(client: TestClient, labels: List<Text>) -> Reply {
+  client.post("/labels/forget", json.object().put("labels", labels).finish())
+}
+
 test "the depth starts at 8, stays from 1 to 32, and survives a crash" {
   with_server(() => {
     ann = sign_up("ann")
@@ -290,6 +294,100 @@ test "through edits and crashes, batches agree with a plain model" (actions: Act
       for label in 0..2 {
         expect reply.json_at("results.{label}") == model_result(rules, label)
       }
+    }
+  })
+}
+
+type Who = ann | bo
+type Point = Int where 0 <= it <= 1
+
+type Step =
+  | put(Few, ModelRule)
+  | delete(Few)
+  | set_depth(Point)
+  | send(Point)
+  | forget(Point)
+  | rejoin
+
+type Steps = List<(Who, Step)> where it.size <= 16
+
+data ModelTenant {
+  rules: List<ModelRule?> = [none, none, none],
+  revision: Int = 0,
+  depth: Int = 8,
+  knows: [Bool; 2] = [false, false],
+}
+
+fn take_step(edit client: TestClient, edit model: ModelTenant, name: Str, step: Step) {
+  match step {
+    :put(index, rule) => {
+      pattern = ["p0", "p1", "p *"][rule.matches]
+      reply = put_rule(client, "r{index}", rule.rank, pattern, "id{rule.builds}")
+      expect reply.status() == if model.rules[index] is none { 201 } else { 200 }
+      model.rules[index] = rule
+      model.revision += 1
+    }
+    :delete(index) => {
+      exists = model.rules[index] is not none
+      expect client.delete("/rules/r{index}").status() == if exists { 204 } else { 404 }
+      model.rules[index] = none
+      if exists { model.revision += 1 }
+    }
+    :set_depth(choice) => {
+      model.depth = [1, 8][choice]
+      model.revision += 1
+      expect client.put("/settings", json.object().put("depth", model.depth).finish()).status()
+        == 200
+    }
+    :send(point) => {
+      reply = submit(client, ["p{point}"])
+      expect reply.json_at("results.0") == model_result(model.rules, point)
+      expect reply.int_at("revision") == model.revision
+      model.knows[point] = true
+    }
+    :forget(point) => {
+      expect forget(client, ["p{point}"]).status() == 204
+      model.knows[point] = false
+    }
+    :rejoin => {
+      expect client.delete("/me").status() == 204
+      client = sign_up(name)
+      model = ModelTenant {}
+    }
+  }
+}
+
+fn expect_reads_agree(client: TestClient, model: ModelTenant) {
+  expect client.get("/settings").int_at("depth") == model.depth
+  rules = client.get("/rules")
+  expect rules.int_at("revision") == model.revision
+  expect rules.int_at("rules.size") == model.rules.count(rule => rule is not none)
+
+  labels = client.get("/labels")
+  var listed = 0, refused = 0, sheet = "label,identifier\r\n"
+  for point, is_known in model.knows {
+    if not is_known { continue }
+    expected = model_result(model.rules, point)
+    expect labels.json_at("labels.{listed}").starts_with(expected.trim_suffix("}"))
+    listed += 1
+    match json.parse(expected).at("identifier").opt_text() {
+      some(identifier) => sheet.add("p{point},{identifier}\r\n")
+      none => refused += 1
+    }
+  }
+
+  expect labels.int_at("labels.size") == listed
+  expect client.get("/labels?refused=true").int_at("labels.size") == refused
+  expect client.get("/mapping.csv?exact=true").body == sheet
+}
+
+// They use the same rule names and labels, and often reach the same revision.
+test "two tenants' rules, batches, lists and downloads agree with a model of each" (steps: Steps) {
+  with_server(() => {
+    var clients = Who.all.map(who => sign_up(who.name)), models = Who.all.map(_ => ModelTenant {})
+    for (who, step) in steps {
+      take_step(edit clients[Int(who)], edit models[Int(who)], who.name, step)
+      for index, client in clients { expect_reads_agree(client, models[index]) }
     }
   })
 }
