@@ -5,7 +5,8 @@ import server/access_test { Customer }
 import server/cached
 import server/request_search
 import server/scenarios {
-  Reply, TestClient, anonymous, as_user, becomes_true, day, kill, start, stored_rows, wait,
+  Reply, TestClient, anonymous, as_user, becomes_true, day, kill, set_disk_fault, start,
+  stored_rows, wait,
 }
 import server/two_worlds
 
@@ -131,6 +132,18 @@ test "a batch has up to 1,000 labels of up to 255 bytes" {
     expect submit(ann, ["a", "a".repeat(256)]).text_at("field") == "labels[1]"
     expect submit(ann, List.filled_by(1_000, _ => "a")).status() == 200
     expect submit(ann, List.filled_by(1_001, _ => "a")).status() == 400
+  })
+}
+
+test "a batch that's refused leaves none of its labels behind" {
+  with_server(() => {
+    ann = sign_up("ann")
+    labels = each(
+      ["a", "a".repeat(256)].map(label => copy label),
+      List.filled_by(1_001, index => "a{index}"),
+    )
+    expect submit(ann, labels).status() == 400
+    expect ann.get("/labels").int_at("labels.size") == 0
   })
 }
 
@@ -495,6 +508,44 @@ test "a tenant's keys, rules and labels end with their account" {
       1m,
       () => stored_rows("rulebooks").is_empty() and stored_rows("labels").is_empty(),
     )
+  })
+}
+
+test "a batch or an edit that races the end of its account leaves no row behind" {
+  with_server(() => {
+    ann = sign_up("ann")
+    (gateway, _) = add_gateway(ann, "roof")
+    (batch, edited, left) = simulate(
+      only: [],
+      () => tasks.all(
+        () => submit(gateway, ["SAT"]),
+        () => put_rule(ann, "sat", 1, "sat", "sat"),
+        () => ann.delete("/me"),
+      ),
+    )
+
+    expect batch.status() is 200 | 401 and edited.status() is 201 | 401 and left.status() == 204
+    wait(1h)
+    expect stored_rows("rulebooks").is_empty() and stored_rows("labels").is_empty()
+  })
+}
+
+test "a tenant's keys may have 128 requests open, and other callers don't wait for those" {
+  with_server(() => {
+    (ann, bo) = (sign_up("ann"), sign_up("bo"))
+    (gateway, _) = add_gateway(ann, "roof")
+    set_disk_fault(:slow(1s))
+    (batches, others) = tasks.all(
+      () => tasks.map_index(130, i => submit_numbered(gateway, i)),
+      () => {
+        wait(500ms)
+        [ann.get("/settings").status(), bo.get("/settings").status()]
+      },
+    )
+
+    expect batches.count(reply => reply.status() == 200) == 128
+    expect batches.count(reply => reply.status() == 429) == 2
+    expect others == [200, 200]
   })
 }
 

@@ -25,3 +25,39 @@ test "any label's words fit in an identifier" (label: Text) {
     expect word.bytes.all(byte => "abcdefghijklmnopqrstuvwxyz0123456789_".has(byte))
   }
 }
+
+test "each ASCII character separates words, or is a part of one, as README.md says" {
+  for code in 0..128 {
+    char = Char(u8(code))
+    expected: List<Text> = if "-_.,:;/\\|#()[]\{}* \t\n\r\u{b}\u{c}".bytes.has(u8(code)) {
+      ["x", "y"]
+    } else if char is '0'..='9' {
+      ["x", "{char}", "y"]
+    } else if char is 'a'..='z' | 'A'..='Z' {
+      ["x{char.lower_ascii()}y"]
+    } else {
+      ["x_{code.hex(2)}_y"]
+    }
+
+    expect split("x{char}y").join(" ") == expected.join(" ")
+  }
+}
+
+type Spelling = plain | capitals | padded
+
+test "a label's words come back in order, however it's spelled" (
+  points: List<(u8, u16, Spelling)>,
+) {
+  var label = "", expected = List<Text>()
+  for (choice, number, spelling) in points {
+    name = ["ahu", "vav", "z"][choice % 3]
+    expected.extend([copy name, "{number}"])
+    label.add(match spelling {
+      :plain => "{name} {number} "
+      :capitals => "{name.upper_ascii()}{number}"
+      :padded => "_{name}-00{number}/"
+    })
+  }
+
+  expect split(label).join(" ") == expected.join(" ")
+}
