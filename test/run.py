@@ -72,6 +72,18 @@ def fill_tenant(tenant):
     submit(keys[0], ["one too many"], 409)
     send_unit(0)
 
+    # With room for one label, a batch of two is refused whole, which leaves that room free.
+    call(tenant, "POST", "/labels/forget", {"labels": [label_of(0, 0)]}, 204)
+    submit(keys[0], ["one that fits", "one too many"], 409)
+    send_unit(0)
+
+
+def check_key_limit(tenant):
+    ids = [call(tenant, "POST", "/keys", {"label": f"gateway {n}"}, 201)["id"] for n in range(1000)]
+    call(tenant, "POST", "/keys", {"label": "one too many"}, 409)
+    call(tenant, "DELETE", f"/keys/{ids[0]}", status=204)
+    call(tenant, "POST", "/keys", {"label": "replacement"}, 201)
+
 
 def check_download(tenant):
     rows = call(tenant, "GET", "/mapping.csv?exact=true").splitlines()
@@ -99,6 +111,7 @@ try:
     check_download(ann)
     assert call(ann, "GET", "/labels?refused=true")["labels"] == []
     check_largest_conflict(join("bob"))
+    check_key_limit(join("cyd"))
 
     server.terminate()
     assert server.wait(10) == 0
