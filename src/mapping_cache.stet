@@ -47,12 +47,15 @@ fn outcome_of(tenant: Str, book: Rulebook, label: Label) -> Outcome {
     asked.tenant == tenant and asked.revision == book.revision and asked.label == label
   }
 
-  claim before mapping.map_label(used, text) { identical(used, book) and text == label }
   claim if succeeds {
     any cached.any_answer<Question, Outcome>(_, _, _, _) returned outcome { outcome == result }
   }
 
   // Entries never go stale, so they only end early to make room for others.
   question = Question { tenant, revision: book.revision, label }
-  cached.any_answer("outcomes", forever, question, () => mapping.map_label(book, label))
+  cached.any_answer("outcomes", forever, question, () => {
+    claim succeeds and result == mapping.map_label(book, label)
+
+    mapping.map_label(book, label)
+  })
 }
