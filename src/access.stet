@@ -107,8 +107,6 @@ pub proof fn others_are_hidden(viewer: Viewer, one: State, another: State, label
   claim viewer.labels(one) == viewer.labels(another)
 
   if viewer.labels(one) returns these and viewer.labels(another) returns those {
-    prove every each in these { those.has(each) }
-    prove every each in those { these.has(each) }
     same_members_sorted(these, those, (one_label, other) => one_label < other)
   }
 }

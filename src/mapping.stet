@@ -132,7 +132,7 @@ pub proof fn same_rules_same_outcome(one: Rulebook, another: Rulebook, text: Str
 
   require one.rules == another.rules
 
-  // These only rule out words and identifiers that are too large for any memory.
+  // This only rules out an identifier that's too large for any memory.
   require every _, rule in one.rules { rule.apply(label) returns _ }
   require every _, rule in another.rules { rule.apply(label) returns _ }
 
@@ -143,12 +143,12 @@ pub proof fn same_rules_same_outcome(one: Rulebook, another: Rulebook, text: Str
   if map_label(one, text) returns outcome and map_label(another, text) returns other {
     same_rules_same_best(one, another, label)
     same_rules_same_best(another, one, label)
-    if outcome is :mapped(identifier, _) { prove is_agreed(another, label, identifier) }
-    if other is :mapped(identifier, _) { prove is_agreed(one, label, identifier) }
+    if outcome is :mapped(identifier, _) { same_rules_agree(one, another, label, identifier) }
+    if other is :mapped(identifier, _) { same_rules_agree(another, one, label, identifier) }
     if outcome is :mapped(_, names) | :conflict(names)
         and other is :mapped(_, others) | :conflict(others) {
-      prove every name in names { others.has(name) }
-      prove every name in others { names.has(name) }
+      same_rules_are_named(one, another, label, names, others)
+      same_rules_are_named(another, one, label, others, names)
       same_members_sorted(names, others, (a, b) => a < b)
     }
   }
@@ -166,5 +166,35 @@ proof fn same_rules_same_best(one: Rulebook, another: Rulebook, label: [Word]) {
 
   prove every name, rule in one.rules { another.rules.get(name) == some(rule) }
   prove every name, rule in another.rules { one.rules.get(name) == some(rule) }
-  prove every _, rule in one.rules { is_best(one, rule, label) == is_best(another, rule, label) }
+}
+
+proof fn same_rules_are_named(
+  one: Rulebook,
+  another: Rulebook,
+  label: [Word],
+  names: [Text],
+  others: [Text],
+) {
+  require one.rules == another.rules
+  require every _, rule in one.rules { rule.apply(label) returns _ }
+  require every _, rule in another.rules { rule.apply(label) returns _ }
+  require names_best_rules(one, label, names), names_best_rules(another, label, others)
+
+  claim every name in names { others.has(name) }
+
+  same_rules_same_best(one, another, label)
+  prove every name in names {
+    another.rules.get(name) is some(twin) and is_best(another, twin, label)
+  }
+}
+
+proof fn same_rules_agree(one: Rulebook, another: Rulebook, label: [Word], identifier: [u8]) {
+  require one.rules == another.rules
+  require every _, rule in one.rules { rule.apply(label) returns _ }
+  require every _, rule in another.rules { rule.apply(label) returns _ }
+
+  claim if is_agreed(one, label, identifier) { is_agreed(another, label, identifier) }
+
+  same_rules_same_best(one, another, label)
+  same_rules_same_best(another, one, label)
 }

@@ -44,12 +44,7 @@ pub fn parse(source: Str, names: [Text]) -> Template {
   }
 
   var segments = List<List<Part>>()
-  for index, segment in source.split('/').list() {
-    invariant segments.map(parts => filled_segment(parts, names.map(name => braced(name))))
-      == source.parts('/')[..index]
-
-    segments.push(parse_segment(segment, names))
-  }
+  for segment in source.split('/').list() { segments.push(parse_segment(segment, names)) }
 
   proof parts_rejoin(source, source.parts('/'), "/")
   Template { segments, capture_count: names.size }
