@@ -20,7 +20,7 @@ import ./state { database }
 
 // A stored row can only be read for its owner, once they've signed in or in a change that's made
 // for them, and by the store's rules. That takes this claim and those in src/access.stet. It
-// doesn't hide the tables' keys.
+// doesn't hide the tables' keys, so package.stet keeps handlers from using the tables themselves.
 claim never uses private_rows.read_as except [
   access.viewer_for,
   access.writer_for,
