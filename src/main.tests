@@ -525,8 +525,10 @@ test "a batch or an edit that races the end of its account leaves no row behind"
     )
 
     expect batch.status() is 200 | 401 and edited.status() is 201 | 401 and left.status() == 204
-    wait(1h)
-    expect stored_rows("rulebooks").is_empty() and stored_rows("labels").is_empty()
+    expect becomes_true(
+      1m,
+      () => stored_rows("rulebooks").is_empty() and stored_rows("labels").is_empty(),
+    )
   })
 }
 
