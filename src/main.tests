@@ -5,7 +5,7 @@ import server/access_test { Customer }
 import server/cached
 import server/request_search
 import server/scenarios {
-  Reply, TestClient, anonymous, as_user, becomes_true, day, kill, set_disk_fault, start,
+  Reply, TestClient, anonymous, as_user, becomes_true, checkpoint, day, kill, set_disk_fault, start,
   stored_rows, wait,
 }
 import server/two_worlds
@@ -491,6 +491,16 @@ test "a gateway submits labels under its tenant's rules, until its key is revoke
     expect ann.delete("/keys/{key_id}").status() == 204
     expect submit(gateway, ["SAT"]).status() == 401
     expect submit(anonymous(), ["SAT"]).status() == 401
+  })
+}
+
+test "a key that's sent in place of its id isn't logged" {
+  with_server(() => {
+    ann = sign_up("ann")
+    key = ann.post("/keys", `{"label":"roof"}`).text_at("key")
+    since = checkpoint()
+    expect ann.delete("/keys/{key}").status() == 404
+    expect since.places_reached(key) == []
   })
 }
 
