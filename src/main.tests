@@ -5,8 +5,8 @@ import server/access_test { Customer }
 import server/cached
 import server/request_search
 import server/scenarios {
-  Reply, TestClient, anonymous, as_user, becomes_true, checkpoint, day, kill, set_disk_fault, start,
-  stored_rows, wait,
+  Reply, TestClient, anonymous, as_user, becomes_true, checkpoint, day, fill_in_path, kill,
+  served_routes, set_disk_fault, start, stored_rows, wait,
 }
 import server/two_worlds
 
@@ -569,6 +569,46 @@ test "an old session needs the password to create a key or delete the account" {
     expect ann.post("/keys", `{"label":"roof","password":"ann password"}`).status() == 201
     expect ann.delete("/me").status() == 403
     expect ann.call("DELETE", "/me", `{"password":"ann password"}`).status() == 204
+  })
+}
+
+// This finds each route by itself, and puts each text in its path, its query and its body.
+test "whatever a caller sends, no secret and none of a tenant's words are logged" {
+  with_server(() => {
+    since = checkpoint()
+    ann = sign_up("ann")
+    token = anonymous().post("/login", "name=ann&password=ann+password", :form).text_at("token")
+    key = ann.post("/keys", `{"label":"vault_gateway"}`).text_at("key")
+    expect put_rule(ann, "vault_rule", 1, "vault_label", "vault_door").status() == 201
+    expect submit(ann, ["vault_label"]).text_at("results.0.identifier") == "vault_door"
+
+    texts: [(Str, Str)] = [
+      ("a key", key),
+      ("a session's token", token),
+      ("a key's label", "vault_gateway"),
+      ("a rule's name", "vault_rule"),
+      ("a label", "vault_label"),
+      ("an identifier", "vault_door"),
+    ]
+
+    for index, (method, pattern) in served_routes() {
+      sender = sign_up("sender{index}")  // A new one each time, since some routes sign them out.
+      for (_, text) in texts {
+        for path in fill_in_path(pattern, [text]) {
+          _ = sender.call(method, "{path}?from={text}", "")
+          _ = sender.call(method, path, json.object().put("labels", [text]).finish())
+        }
+      }
+    }
+
+    since.check_places_reached(texts, """
+      a key: nowhere
+      a session's token: nowhere
+      a key's label: nowhere
+      a rule's name: nowhere
+      a label: nowhere
+      an identifier: nowhere
+      """)
   })
 }
 
