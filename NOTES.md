@@ -13,6 +13,7 @@
 4. The same label under the same rules always gets the same identifier, whatever order I wrote them in.
 5. Once I've edited a rule, I never get a mapping that was made under the old rules.
 6. No other tenant sees or changes my rules or labels, and a gateway's key can only submit labels.
+7. My keys, tokens, rules and labels never reach the log.
 
 ## Other rules
 - Several labels may get the same identifier, since that's what aliases are for.
@@ -22,4 +23,5 @@
 - A batch gets 503 after 8 s, a page of labels gets 504 after 30 s, and a download after 60 s. It takes hundreds of rules that are far costlier than usual to reach those.
 - A download gets 507 if it needs over 512 MiB of memory, which takes identifiers of well over 1,000 bytes each.
 - A tenant's keys may have 128 requests open at once, and so may their sessions. Any more get 429.
+- The log says who called which route that writes, without the path's name or id. It also has the id of each key that's revoked, so that this can be repeated after a backup is restored.
 - Any accepted write of a rule or of the depth raises the revision, even if it changes nothing.

@@ -41,6 +41,9 @@ fn list(caller: SignedIn<Text>) -> KeyList {
 fn revoke(caller: SignedIn<Text>, request: Request, id: Str) -> Response {
   database.write(request, caller, (_, tx) => {
     api_keys.revoke(edit tx, :member(tx.caller_id), id)
+
+    // Restoring a backup brings the key back, so the operator needs to know that it was revoked.
+    tx.log_after_commit("keys: {tx.caller_id} revoked {id}")
     http.empty(204)
   })
 }

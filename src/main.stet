@@ -46,11 +46,8 @@ fn main() {
   host = settings.host("HOST") else "127.0.0.1"
   port = settings.port("PORT") else 8080
 
-  http_config = http.Config {
-    max_body: 65_536,
-    calls_per_tenant: 128,
-    logged_params: ["id", "name"],
-  }
+  // There are no `logged_params`, since a caller can put anything in a path, even a secret.
+  http_config = http.Config { max_body: 65_536, calls_per_tenant: 128 }
 
   // Check the settings first, since opening the data may upgrade it, and that can't be undone.
   http_config.validate(host)

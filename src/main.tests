@@ -494,13 +494,15 @@ test "a gateway submits labels under its tenant's rules, until its key is revoke
   })
 }
 
-test "a key that's sent in place of its id isn't logged" {
+test "a revoked key's id is logged, but not a key that's sent in place of its id" {
   with_server(() => {
     ann = sign_up("ann")
-    key = ann.post("/keys", `{"label":"roof"}`).text_at("key")
+    created = ann.post("/keys", `{"label":"roof"}`)
+    (key, id) = (created.text_at("key"), created.text_at("id"))
     since = checkpoint()
     expect ann.delete("/keys/{key}").status() == 404
-    expect since.places_reached(key) == []
+    expect ann.delete("/keys/{id}").status() == 204
+    expect since.places_reached(key) == [] and since.was_logged("revoked {id}")
   })
 }
 
