@@ -23,6 +23,13 @@ data Wanted is http.Query { exact: Bool = false }
 // It has a row for each known label that's mapped, under the rules as they were when it began.
 fn send_mapping(caller: SignedIn<Text>, request: Request, wanted: Wanted) -> Response {
   database.read(request, state => {
+    claim before write_mappings(_, book, labels) {
+      identical(book, access.viewer_for(caller).rulebook(state))
+        and labels == access.viewer_for(caller).labels(state)
+    }
+
+    claim if succeeds { write_mappings.calls.size == 1 }
+
     viewer = access.viewer_for(caller)
     var sheet = if wanted.exact {
       csv.Writer.for_programs(',')

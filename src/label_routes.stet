@@ -105,6 +105,10 @@ LabelPage is Json
 // Shows an engineer what the labels that gateways have sent map to under today's rules.
 fn list_labels(caller: SignedIn<Text>, request: Request, wanted: Wanted) -> LabelPage {
   database.read(request, state => {
+    claim before listed(used, _, _, only_refused) {
+      identical(used, access.viewer_for(caller).rulebook(state)) and only_refused == wanted.refused
+    }
+
     viewer = access.viewer_for(caller)
     book = viewer.rulebook(state)
     page = viewer.page_of_labels(state, wanted.from, wanted.limit, (label, sighting) => {

@@ -30,14 +30,25 @@ pub fn map_labels(viewer: Viewer, state: State, labels: [Label]) -> Answers {
 
   claim if succeeds { result.outcomes.size == labels.size }
 
+  // No label is a reason to give up. Only running out of time is, or a failure of the cache.
+  claim if fails {
+    give_way.calls.any(call => call.result is none)
+      or outcome_of.calls.any(call => call.result is none)
+  }
+
   book = viewer.rulebook(state)
   var outcomes = List<Outcome>()
   for label in labels {
-    if not tasks.yield_now() { fail error.unavailable("the batch ran out of time") }
+    give_way()
     outcomes.push(outcome_of(viewer.tenant(), book, label))
   }
 
   Answers { revision: book.revision, outcomes }
+}
+
+// Lets other requests run, and fails if this one is out of time.
+fn give_way() {
+  if not tasks.yield_now() { fail error.unavailable("the batch ran out of time") }
 }
 
 fn outcome_of(tenant: Str, book: Rulebook, label: Label) -> Outcome {
@@ -49,6 +60,10 @@ fn outcome_of(tenant: Str, book: Rulebook, label: Label) -> Outcome {
 
   claim if succeeds {
     any cached.any_answer<Question, Outcome>(_, _, _, _) returned outcome { outcome == result }
+  }
+
+  claim if fails {
+    cached.any_answer<Question, Outcome>.calls.any(call => call.result is none)
   }
 
   // Entries never go stale, so they only end early to make room for others.
