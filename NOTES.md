@@ -24,4 +24,5 @@
 - A download gets 507 if it needs over 512 MiB of memory, which takes identifiers of well over 1,000 bytes each.
 - A tenant's keys may have 128 requests open at once, and so may their sessions. Any more get 429.
 - The log says who called which route that writes, without the path's name or id. It also has the id of each key that's revoked, so that this can be repeated after a backup is restored.
+- A read, or a batch of known labels, that's already under way when its key or session ends may still be answered. Sending it slowly gains about 3 s at most.
 - Any accepted write of a rule or of the depth raises the revision, even if it changes nothing.

@@ -494,6 +494,24 @@ test "a gateway submits labels under its tenant's rules, until its key is revoke
   })
 }
 
+// The label is known, so the batch makes no change, which would check its key again.
+test "a key can't outlast being revoked by sending its batch slowly" {
+  with_server(() => {
+    ann = sign_up("ann")
+    (gateway, key_id) = add_gateway(ann, "roof")
+    expect submit(gateway.with_slow_body(4s), ["SAT"]).status() == 200
+    (batch, revoked) = tasks.all(
+      () => submit(gateway.with_slow_body(4s), ["SAT"]),
+      () => {
+        wait(100ms)
+        ann.delete("/keys/{key_id}")
+      },
+    )
+
+    expect revoked.status() == 204 and batch.status() == 401
+  })
+}
+
 test "a revoked key's id is logged, but not a key that's sent in place of its id" {
   with_server(() => {
     ann = sign_up("ann")
