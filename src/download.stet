@@ -17,7 +17,7 @@ pub fn add_routes(edit router: http.Router<Text>) {
 }
 
 // A label comes from a controller, and may look like a formula. So unless `exact` is set, a cell
-// that a spreadsheet would run or change gets a ' before it.
+// that a spreadsheet would run, or change as a number, gets a ' before it.
 data Wanted is http.Query { exact: Bool = false }
 
 // It has a row for each known label that's mapped, under the rules as they were when it began.
