@@ -1,14 +1,9 @@
 # Notes
 
 ## Open questions
-- **Is a tie refused when the rules agree?** The spec's first line refuses "any label that two equally ranked rules claim", and its detail refuses only those that "build different identifiers". The detail is followed: tied rules that build the same identifier map the label.
 - **Is a tenant one person or several?** The spec doesn't say. A tenant is one account, which anyone can create, and its engineers share that login. Its password can't be changed, so an engineer who leaves can't be shut out.
-- **What is "the finished mapping"?** It's taken to be every label that the tenant has submitted and that today's rules map. Refused labels are left out of the download, and don't hold it up.
-- **Do a label's punctuation and leading zeros ever matter?** The spec's `ahu-03` has to become `ahu3`, so both are ignored everywhere. No rule can then tell `Floor -1` from `Floor 1`, or `1.05` from `1.5`, and a site that has such a pair has to rename one.
 - **Should padding and look-alike characters be ignored too?** They aren't. A label with a NUL, a byte-order mark, a zero-width space, an en dash or full-width digits doesn't match the rule for its plain spelling.
-- **Is the download for a spreadsheet or a program?** A spreadsheet is assumed, so without `exact=true` the identifier `1/2` is written as `'1/2`, and a spreadsheet may still turn `mar12` into a date. Stopping that would put a `'` before every cell that has a digit. Making `exact` the default would let a controller's label run as a formula.
 - **May a limit hold up labels that a rule maps?** The spec says that such a label is never refused, and gives no limits. But a batch is taken whole or not at all, so one overlong label, or one new label at a full tenant, leaves the rest unanswered. The alternative is to map the rest, and give that label a reason of its own.
-- **Should an identifier's length be limited?** Only its segments are counted. A template that repeats a placeholder can build one of 85 KB, and 6,000 of those make the download fail with 507 until the rule is mended. A limit would have to refuse the rule, since the label can't be.
 
 ## What must always hold
 1. If my best-ranked rules for a label build different identifiers, the label is refused, and the refusal names them.
@@ -20,6 +15,10 @@
 7. My keys, tokens, rules and labels never reach the log.
 
 ## Other rules
+- Tied rules that build the same identifier map the label.
+- Punctuation and leading zeros are ignored, in labels and patterns alike.
+- An identifier's length has no limit of its own. Only its segments are counted.
+- The download has every remembered label that today's rules map, and leaves out refused ones. It's for a spreadsheet unless `exact=true`.
 - Several labels may get the same identifier, since that's what aliases are for.
 - Labels are remembered exactly as they're spelled, whether or not they're refused, and are listed and downloaded in byte order.
 - A batch is taken whole or not at all. One that has an overlong label gets 400, and one that would take the tenant past their quota of labels gets 409. A full tenant's known labels are still mapped.
