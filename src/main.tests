@@ -135,6 +135,111 @@ test "a batch has up to 1,000 labels of up to 255 bytes" {
   })
 }
 
+// Returns a new tenant who has two rules, and a gateway of theirs.
+fn set_up_site(name: Str) -> (TestClient, TestClient) {
+  tenant = sign_up(name)
+  _ = put_rule(tenant, "sat", 10, `ahu {n:number} sat`, `site/ahu{n}/supply_air/temp`)
+  _ = put_rule(tenant, "vav", 10, `vav {n:number} {p}`, `site/vav{n}/{p}`)
+  (tenant, add_gateway(tenant, "{name}_roof").0)
+}
+
+// The start of an AHU's result under those rules, which still needs `finish`.
+fn ahu_result(unit: Int) -> json.Writer {
+  json.object()
+    .put("label", "AHU{unit} SAT")
+    .put("identifier", "site/ahu{unit}/supply_air/temp")
+    .put("rules", ["sat"])
+}
+
+fn refusal(label: Str, reason: Str) -> json.Writer {
+  json.object().put("label", label).put("reason", reason).put("rules", List<Text>())
+}
+
+fn unremembered(take result: json.Writer) -> Text { result.put("remembered", false).finish() }
+
+test "an overlong label doesn't hold up the rest of its batch" {
+  with_server(() => {
+    (ann, gateway) = set_up_site("ann")
+    (overlong, longest) = ("x".repeat(256), "x".repeat(255))
+    reply = submit(gateway, ["AHU3 SAT", overlong, "Boiler", longest])
+    expect reply.status() == 200 and reply.int_at("results.size") == 4
+    expect reply.json_at("results.0") == ahu_result(3).finish()
+    expect reply.json_at("results.1") == unremembered(refusal(overlong, "too_long"))
+    expect reply.json_at("results.2") == refusal("Boiler", "no_match").finish()
+    expect reply.json_at("results.3") == refusal(longest, "no_match").finish()
+    expect ann.get("/labels").int_at("labels.size") == 3
+  })
+}
+
+test "not even * matches a label of over 255 bytes" {
+  with_server(() => {
+    (ann, gateway) = set_up_site("ann")
+    _ = put_rule(ann, "rest", 0, "*", "other")
+    overlong = "é".repeat(each(128, 50_000))
+    reply = submit(gateway, [overlong])
+    expect reply.status() == 200
+    expect reply.json_at("results.0") == unremembered(refusal(overlong, "too_long"))
+    expect ann.get("/labels").int_at("labels.size") == 0
+    expect submit(gateway, ["é".repeat(127)]).text_at("results.0.identifier") == "other"
+  })
+}
+
+// Sends this many different labels that no rule matches.
+fn add_spare_labels(client: TestClient, count: Int) {
+  for first in 0..count by 1_000 {
+    labels = List.filled_by(min(count - first, 1_000), index => "Spare {first + index}")
+    expect submit(client, labels).status() == 200
+  }
+}
+
+test "a full tenant's labels are all mapped, and new ones are kept while there's room" {
+  set_time_limit(120s)
+  with_server(() => {
+    (ann, gateway) = set_up_site("ann")
+    _ = submit(gateway, ["AHU3 SAT"])
+    add_spare_labels(gateway, 99_998)
+
+    reply = submit(gateway, ["AHU4 SAT", "AHU5 SAT", "AHU3 SAT", "AHU4 SAT"])
+    expect reply.status() == 200 and reply.int_at("results.size") == 4
+    expect reply.json_at("results.0") == ahu_result(4).finish()
+    expect reply.json_at("results.1") == unremembered(ahu_result(5))
+    expect reply.json_at("results.2") == ahu_result(3).finish()
+    expect reply.json_at("results.3") == ahu_result(4).finish()
+    sheet = ann.get("/mapping.csv")
+    expect sheet.contains("AHU4 SAT") and not sheet.contains("AHU5 SAT")
+
+    expect forget(ann, ["AHU3 SAT"]).status() == 204
+    expect submit(gateway, ["AHU5 SAT"]).json_at("results.0") == ahu_result(5).finish()
+    expect ann.get("/labels").text_at("labels.1.label") == "AHU5 SAT"
+  })
+}
+
+test "of two gateways that race for the last place, both are answered and one label is kept" {
+  set_time_limit(120s)
+  with_server(() => {
+    (ann, roof) = set_up_site("ann")
+    (cellar, _) = add_gateway(ann, "cellar")
+    add_spare_labels(roof, 99_999)
+
+    set_disk_fault(:slow(1s))  // So each batch begins while there's still room on the disk.
+    (first, second) =
+      tasks.all(() => submit(roof, ["AHU1 SAT"]), () => submit(cellar, ["AHU2 SAT"]))
+
+    expect first.status() == 200 and second.status() == 200
+    (winner, kept, loser, left_out) = if first.contains("remembered") {
+      (second, 2, first, 1)
+    } else {
+      (first, 1, second, 2)
+    }
+
+    expect winner.json_at("results.0") == ahu_result(kept).finish()
+    expect loser.json_at("results.0") == unremembered(ahu_result(left_out))
+    listed = ann.get("/labels")
+    expect listed.text_at("labels.0.label") == "AHU{kept} SAT"
+    expect listed.text_at("labels.1.label") == "Spare 0"
+  })
+}
+
 test "a batch that's refused leaves none of its labels behind" {
   with_server(() => {
     ann = sign_up("ann")
