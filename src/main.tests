@@ -240,6 +240,69 @@ test "of two gateways that race for the last place, both are answered and one la
   })
 }
 
+type LabelSize = Int where 0 <= it <= 300
+type PaddedLabels = List<(Text, LabelSize)> where it.size <= 6
+
+test "whatever else is in its batch, a label gets the result that it gets alone" (
+  drawn: PaddedLabels,
+) {
+  with_server(() => {
+    (ann, bo) = (sign_up("ann"), sign_up("bo"))
+    for tenant in [ann, bo] { _ = put_rule(tenant, "first", 1, `{word} *`, `site/{word}`) }
+
+    labels = drawn.map(((text, size)) => text.pad_end(size))
+    reply = submit(ann, labels)
+    expect reply.status() == 200 and reply.int_at("results.size") == labels.size
+    for index, label in labels {
+      expect reply.json_at("results.{index}") == submit(bo, [label]).json_at("results.0")
+    }
+
+    kept = Set.of(labels.filter(label => label.size <= 255))
+    expect ann.get("/labels").int_at("labels.size") == kept.size
+  })
+}
+
+// Sends a batch to a tenant who knows only AHU 0 and has this much room, and then forgets what it
+// added. Each choice is an AHU, except that 3 is an overlong label.
+fn expect_kept_while_there_is_room(tenant: TestClient, room: Int, choices: [Int]) {
+  overlong = "x".repeat(256)
+  reply = submit(tenant, choices.map(unit => if unit == 3 { overlong } else { "AHU{unit} SAT" }))
+  expect reply.status() == 200
+
+  var kept: List<Int> = [0]
+  for index, unit in choices {
+    if unit != 3 and kept.size - 1 < room { kept.push_unique(unit) }
+    expect reply.json_at("results.{index}")
+      == if unit == 3 {
+        unremembered(refusal(overlong, "too_long"))
+      } else if kept.has(unit) {
+        ahu_result(unit).finish()
+      } else {
+        unremembered(ahu_result(unit))
+      }
+  }
+
+  listed = tenant.get("/labels?limit=3")
+  for unit in 0..3 { expect listed.contains("AHU{unit} SAT") == kept.has(unit) }
+  expect forget(tenant, ["AHU1 SAT", "AHU2 SAT"]).status() == 204
+}
+
+test "with any room, every small batch is answered, and says just which labels weren't kept" {
+  set_time_limit(120s)
+  with_server(() => {
+    (ann, _) = set_up_site("ann")
+    _ = submit(ann, ["AHU0 SAT"])
+    add_spare_labels(ann, 99_999)
+    for room in 0..=2 {
+      for code in 0..64 {
+        expect_kept_while_there_is_room(ann, room, [code % 4, code / 4 % 4, code / 16])
+      }
+
+      expect forget(ann, ["Spare {room}"]).status() == 204
+    }
+  })
+}
+
 test "a batch that's refused leaves none of its labels behind" {
   with_server(() => {
     ann = sign_up("ann")

@@ -70,10 +70,15 @@ pub State is saved_state.Stored {
     kept_own_labels = tx.keeps_rule("a tenant can change only their own labels", only_own_labels)
     proved require kept_own_labels
 
+    within_quota = labels.count_under(tx.user_id) <= max_labels
     tx.guard_rule(
       "a tenant has at most 100,000 labels",
-      labels.count_under(tx.user_id) <= max_labels,
+      within_quota,
       message: "A tenant may have 100,000 labels. Forget some that are no longer used.",
     )
+
+    // Every route keeps within that by itself, so a full tenant's request is never failed by it.
+    was_within_quota = before.labels.count_under(tx.user_id) <= max_labels
+    proved require within_quota or not was_within_quota
   }
 }
