@@ -3,7 +3,6 @@
 ## Open questions
 - **Is a tenant one person or several?** The spec doesn't say. A tenant is one account, which anyone can create, and its engineers share that login. Its password can't be changed, so an engineer who leaves can't be shut out.
 - **Should padding and look-alike characters be ignored too?** They aren't. A label with a NUL, a byte-order mark, a zero-width space, an en dash or full-width digits doesn't match the rule for its plain spelling.
-- **May a limit hold up labels that a rule maps?** The spec says that such a label is never refused, and gives no limits. But a batch is taken whole or not at all, so one overlong label, or one new label at a full tenant, leaves the rest unanswered. The alternative is to map the rest, and give that label a reason of its own.
 
 ## What must always hold
 1. If my best-ranked rules for a label build different identifiers, the label is refused, and the refusal names them.
@@ -13,6 +12,8 @@
 5. Once I've edited a rule, I never get a mapping that was made under the old rules.
 6. No other tenant sees or changes my rules or labels, and a gateway's key can only submit labels.
 7. My keys, tokens, rules and labels never reach the log.
+8. A label's identifier or reason never depends on the other labels in its batch, or on how full my tenant is.
+9. I never have over 100,000 labels, and each answered label is kept unless its result says `"remembered": false`.
 
 ## Other rules
 - Tied rules that build the same identifier map the label.
@@ -21,12 +22,13 @@
 - The download has every remembered label that today's rules map, and leaves out refused ones. It's for a spreadsheet unless `exact=true`.
 - Several labels may get the same identifier, since that's what aliases are for.
 - Labels are remembered exactly as they're spelled, whether or not they're refused, and are listed and downloaded in byte order.
-- A batch is taken whole or not at all. One that has an overlong label gets 400, and one that would take the tenant past their quota of labels gets 409. A full tenant's known labels are still mapped.
+- What a batch keeps is saved whole or not at all. Over 1,000 labels or a malformed body gets 400, and a body of over 2,000,000 bytes gets 413.
+- Asking to forget a label of over 255 bytes gets 400, and forgets none of the others.
 - A batch is mapped under the rules as they were when it began. A repeat is mapped again under the current ones, even if it has the same idempotency key.
 - A batch gets 503 after 8 s, a page of labels gets 504 after 30 s, and a download after 60 s. It takes hundreds of rules that are far costlier than usual to reach those.
 - A download gets 507 if it needs over 512 MiB of memory, which takes identifiers of well over 1,000 bytes each.
 - Batches with huge replies, as from such identifiers or 1,000 tied rules, get 500 if together they'd use up the server's memory.
 - A tenant's keys may have 128 requests open at once, and so may their sessions. Any more get 429. So may a slow page of labels, if they're already waiting for several.
 - The log says who called which route that writes, without the path's name or id. It also has the id of each key that's revoked, so that this can be repeated after a backup is restored.
-- A read, or a batch of known labels, that's already under way when its key or session ends may still be answered. Sending it slowly gains about 3 s at most.
+- A read, or a batch with no new label to keep, that's already under way when its key or session ends may still be answered. Sending it slowly gains about 3 s at most.
 - Any accepted write of a rule or of the depth raises the revision, even if it changes nothing.

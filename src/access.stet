@@ -6,7 +6,7 @@ import server/private_rows { Private, Reader }
 import server/saved_state { Tx }
 import server/store
 import ./rulebook { Rulebook }
-import ./state { Label, Sighting, State }
+import ./state { Label, max_labels, Sighting, State }
 
 // Who is asking. The field is private, so that handlers can't read a row themselves.
 pub check Viewer { reader: Reader }
@@ -46,13 +46,51 @@ pub fn Viewer.has_label(self, state: State, label: Str) -> Bool {
   state.labels.has((@tenant(), label))
 }
 
-// Does nothing if the label is already known.
-pub fn Viewer.record_label(self, edit state: State, label: Label, now: Moment) {
-  claim @has_label(state, label)
-  claim state.labels.differs_only_at(old state.labels, (@reader.owner, label))
+spec fn Viewer.label_count(self, state: State) -> Int {
+  state.labels.count_in(:under(@reader.owner))
+}
 
-  if @has_label(state, label) { return }
-  state.labels.insert((@tenant(), label), Private(@tenant(), Sighting { first_seen: now }))
+// Remembers new labels in order, while there's room. Returns whether each label is now known.
+pub fn Viewer.record_labels(self, edit state: State, labels: [Text], now: Moment) -> List<Bool> {
+  claim result.size == labels.size
+  claim every index, label in labels {
+    result[index] == (label.size <= 255 and @has_label(state, label))
+  }
+
+  // A label that isn't too long is only left out if there's no room.
+  claim every index, label in labels {
+    result[index] or label.size > 255 or @label_count(state) >= 100_000
+  }
+
+  // It adds no other label, and no known one makes way or has its first sighting changed.
+  claim every key: (Text, Text) {
+    identical(state.labels.row(key), (old state).labels.row(key))
+      or (key.0 == @reader.owner and labels.has(key.1) and (old state).labels.row(key) is none)
+  }
+
+  // Counting is slow beside an insert, so it's only done once.
+  var count = state.labels.count_under(@tenant()), kept = List<Bool>()
+  for done, text in labels {
+    invariant kept.size == done and count == @label_count(state)
+    invariant every index, label in labels[..done] {
+      kept[index] == (label.size <= 255 and state.labels.row((@reader.owner, label)) is not none)
+        and (kept[index] or label.size > 255 or count >= max_labels)
+    }
+
+    label = Label.of(text) else {
+      kept.push(false)
+      continue
+    }
+
+    if count < max_labels and not @has_label(state, label) {
+      state.labels.insert((@tenant(), label), Private(@tenant(), Sighting { first_seen: now }))
+      count += 1
+    }
+
+    kept.push(@has_label(state, label))
+  }
+
+  kept
 }
 
 pub fn Viewer.forget_label(self, edit state: State, label: Str) {

@@ -9,7 +9,7 @@ import ./mapping_cache { Answers }
 import ./rulebook { Rulebook }
 import ./state { database, Label, Sighting }
 
-// A full batch fits in this, even with every byte written as a JSON escape.
+// A full batch of 255-byte labels fits in this, even with every byte written as a JSON escape.
 const max_batch_bytes = 2_000_000
 
 const gateway_options = http.Options {
@@ -35,7 +35,7 @@ pub fn add_routes(edit router: http.Router<Text>) {
 
 // It has an identifier, or else the reason why the label was refused.
 data LabelView is Json { label: Text, identifier: Text?, reason: Reason?, rules: List<Text> }
-type Reason = conflict | no_match
+type Reason = conflict | no_match | too_long
 
 spec fn LabelView.shows(self, label: Str, outcome: Outcome) -> Bool {
   @label == label and match outcome {
@@ -43,6 +43,7 @@ spec fn LabelView.shows(self, label: Str, outcome: Outcome) -> Bool {
       @identifier == some(identifier) and @reason is none and @rules == rules
     :conflict(rules) => @identifier is none and @reason is some(:conflict) and @rules == rules
     :no_match => @identifier is none and @reason is some(:no_match) and @rules.is_empty()
+    :too_long => @identifier is none and @reason is some(:too_long) and @rules.is_empty()
   }
 }
 
@@ -53,12 +54,22 @@ fn view_of(label: Str, take outcome: Outcome) -> LabelView {
     :mapped(identifier, rules) => LabelView { label, identifier, reason: none, rules }
     :conflict(rules) => LabelView { label, identifier: none, reason: :conflict, rules }
     :no_match => LabelView { label, identifier: none, reason: :no_match, rules: [] }
+    :too_long => LabelView { label, identifier: none, reason: :too_long, rules: [] }
   }
 }
 
-type BatchLabels = List<Label> where it.size <= 1_000
+// Any text is taken, so that one label can't hold up the others.
+type BatchLabels = List<Text> where it.size <= 1_000
 data Batch is Json { labels: BatchLabels }
-data BatchResults is Json { revision: Int, results: List<LabelView> }
+
+// `remembered` is false if the label wasn't kept, and is otherwise left out.
+data BatchResult { result: format.Flat<LabelView>, remembered: Bool? }
+data BatchResults is Json { revision: Int, results: List<BatchResult> }
+
+spec fn marks_left_out(reply: BatchResults, kept: [Bool]) -> Bool {
+  reply.results.map(each => each.remembered)
+    == kept.map(is_kept => if is_kept { none } else { some(false) })
+}
 
 // The whole batch is mapped under one revision of the rules. Sending it twice does no harm, so it
 // needs no idempotency key, and a repeat is answered under the rules as they are then.
@@ -72,27 +83,48 @@ fn submit_batch(caller: SignedIn<Text>, batch: Batch) -> BatchResults {
       result.revision == answers.revision
         and result.results.size == batch.labels.size
         and answers.outcomes.size == batch.labels.size
-        and every index, view in result.results {
-          view.shows(batch.labels[index], answers.outcomes[index])
+        and every index, each in result.results {
+          each.result.value.shows(batch.labels[index], answers.outcomes[index])
         }
     }
   }
 
+  // A result is marked just when `record_labels` didn't keep its label. That's only skipped if
+  // every label that isn't too long was already known.
+  claim before access.Viewer.record_labels(_, _, labels, _) { labels == batch.labels }
+  claim if succeeds {
+    (any access.Viewer.record_labels(_, _, _, _) returned kept { marks_left_out(result, kept) })
+      or (marks_left_out(result, batch.labels.map(label => label.size <= 255))
+        and any mapping_cache.map_labels(asker, saved, _) returned _ {
+          every label in batch.labels { label.size > 255 or asker.has_label(saved, label) }
+        })
+  }
+
   viewer = access.viewer_for(caller)
   saved = database.state()
-  has_new_labels = batch.labels.any(label => not viewer.has_label(saved, label))
+  has_new_labels = batch.labels.any(text => {
+    Label.of(text) is some(label) and not viewer.has_label(saved, label)
+  })
+
   Answers { revision, outcomes } = mapping_cache.map_labels(viewer, saved, batch.labels)
 
   // Most batches only repeat known labels, and those needn't wait for the disk.
-  if has_new_labels {
+  kept = if has_new_labels {
     database.change(caller, (state, tx) => {
-      writer = access.writer_for(tx)
-      for label in batch.labels { writer.record_label(edit state, label, tx.now) }
+      access.writer_for(tx).record_labels(edit state, batch.labels, tx.now)
+    })
+  } else {
+    batch.labels.map(text => Label.of(text) is not none)
+  }
+
+  var results = List<BatchResult>()
+  for index, outcome in take outcomes {
+    results.push(BatchResult {
+      result: format.Flat { value: view_of(batch.labels[index], outcome) },
+      remembered: if kept[index] { none } else { false },
     })
   }
 
-  var results = List<LabelView>()
-  for index, outcome in take outcomes { results.push(view_of(batch.labels[index], outcome)) }
   BatchResults { revision, results }
 }
 
@@ -134,10 +166,13 @@ fn listed(book: Rulebook, label: Str, sighting: Sighting, only_refused: Bool) ->
   }
 }
 
-fn forget_labels(caller: SignedIn<Text>, request: Request, batch: Batch) -> Response {
+type UnwantedLabels = List<Label> where it.size <= 1_000
+data Unwanted is Json { labels: UnwantedLabels }
+
+fn forget_labels(caller: SignedIn<Text>, request: Request, unwanted: Unwanted) -> Response {
   database.write(request, caller, (state, tx) => {
     writer = access.writer_for(tx)
-    for label in batch.labels { writer.forget_label(edit state, label) }
+    for label in unwanted.labels { writer.forget_label(edit state, label) }
     http.empty(204)
   })
 }

@@ -124,12 +124,12 @@ test "a batch gets an identifier or a reason for each label, in order" {
   })
 }
 
-test "a batch has up to 1,000 labels of up to 255 bytes" {
+test "a batch has up to 1,000 labels, and a label to forget has up to 255 bytes" {
   with_server(() => {
     ann = sign_up("ann")
     expect submit(ann, []).int_at("results.size") == 0
     expect submit(ann, ["", "\u{0}", "a".repeat(255)]).int_at("results.size") == 3
-    expect submit(ann, ["a", "a".repeat(256)]).text_at("field") == "labels[1]"
+    expect forget(ann, ["a", "a".repeat(256)]).text_at("field") == "labels[1]"
     expect submit(ann, List.filled_by(1_000, _ => "a")).status() == 200
     expect submit(ann, List.filled_by(1_001, _ => "a")).status() == 400
   })
@@ -306,11 +306,9 @@ test "with any room, every small batch is answered, and says just which labels w
 test "a batch that's refused leaves none of its labels behind" {
   with_server(() => {
     ann = sign_up("ann")
-    labels = each(
-      ["a", "a".repeat(256)].map(label => copy label),
-      List.filled_by(1_001, index => "a{index}"),
-    )
-    expect submit(ann, labels).status() == 400
+    expect submit(ann, List.filled_by(1_001, index => "a{index}")).status() == 400
+    expect ann.post("/batches", `{"labels":["a",1]}`).status() == 400
+    expect submit(ann, ["a", "a".repeat(2_000_000)]).status() == 413
     expect ann.get("/labels").int_at("labels.size") == 0
   })
 }

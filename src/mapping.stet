@@ -10,6 +10,7 @@ pub type Outcome =
   | mapped(identifier: Text, rules: List<Text>)
   | conflict(rules: List<Text>)
   | no_match
+  | too_long  // Only a batch can have such a label, and it never reaches `map_label`.
 
 pub Outcome is Json
 
@@ -70,6 +71,7 @@ pub fn map_label(book: Rulebook, text: Str) -> Outcome {
 
   claim (result is :no_match) == every _, rule in book.rules { rule.apply(label) is none }
   claim if result is :mapped(identifier, _) { template.is_identifier(identifier, book.depth) }
+  claim result is not :too_long
   claim never panics
 
   best = best_matches(book, words.split(text))

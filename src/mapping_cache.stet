@@ -15,7 +15,7 @@ data Question is Json { tenant: Text, revision: Int, label: Text }
 // One outcome for each label, in order, all under this revision.
 pub data Answers { revision: Int, outcomes: List<Outcome> }
 
-pub fn map_labels(viewer: Viewer, state: State, labels: [Label]) -> Answers {
+pub fn map_labels(viewer: Viewer, state: State, labels: [Text]) -> Answers {
   // Each label is looked up in turn, for this tenant and under the rulebook in this state.
   claim before outcome_of(tenant, book, label) {
     tenant == viewer.tenant()
@@ -51,20 +51,23 @@ fn give_way() {
   if not tasks.yield_now() { fail error.unavailable("the batch ran out of time") }
 }
 
-fn outcome_of(tenant: Str, book: Rulebook, label: Label) -> Outcome {
+fn outcome_of(tenant: Str, book: Rulebook, text: Str) -> Outcome {
   // An entry's key has all that its outcome depends on, since src/state.stet proves that a tenant
   // never has two rulebooks with one revision.
   claim before cached.any_answer<Question, Outcome>(_, _, asked, _) {
-    asked.tenant == tenant and asked.revision == book.revision and asked.label == label
+    asked.tenant == tenant and asked.revision == book.revision and asked.label == text
   }
 
-  claim if succeeds {
+  claim if text.size > 255 { succeeds and result is :too_long }
+  claim if succeeds and text.size <= 255 {
     any cached.any_answer<Question, Outcome>(_, _, _, _) returned outcome { outcome == result }
   }
 
   claim if fails {
     cached.any_answer<Question, Outcome>.calls.any(call => call.result is none)
   }
+
+  label = Label.of(text) else return :too_long
 
   // Entries never go stale, so they only end early to make room for others.
   question = Question { tenant, revision: book.revision, label }

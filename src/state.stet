@@ -5,7 +5,7 @@ import server/saved_state { Tx }
 import server/store
 import ./rulebook { Rulebook }
 
-const max_labels = 100_000
+pub const max_labels = 100_000
 
 // A label exactly as its controller spells it.
 pub type Label = Text where it.size <= 255
@@ -71,11 +71,7 @@ pub State is saved_state.Stored {
     proved require kept_own_labels
 
     within_quota = labels.count_under(tx.user_id) <= max_labels
-    tx.guard_rule(
-      "a tenant has at most 100,000 labels",
-      within_quota,
-      message: "A tenant may have 100,000 labels. Forget some that are no longer used.",
-    )
+    tx.guard_rule("a tenant has at most 100,000 labels", within_quota)
 
     // Every route keeps within that by itself, so a full tenant's request is never failed by it.
     was_within_quota = before.labels.count_under(tx.user_id) <= max_labels

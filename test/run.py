@@ -46,8 +46,12 @@ def put_rule(token, name, pattern, template, status=201):
     call(token, "PUT", f"/rules/{name}", {"rank": 0, "pattern": pattern, "template": template}, status)
 
 
-def submit(token, labels, status=200):
-    return call(token, "POST", "/batches", {"labels": labels}, status)
+def submit(token, labels):
+    return call(token, "POST", "/batches", {"labels": labels})
+
+
+def forget(token, label):
+    call(token, "POST", "/labels/forget", {"labels": [label]}, 204)
 
 
 def label_of(unit, point):
@@ -68,13 +72,22 @@ def fill_tenant(tenant):
     with ThreadPoolExecutor(4) as pool:
         list(pool.map(send_unit, range(100)))
 
-    # A full tenant takes no new label, and still maps those that it has.
-    submit(keys[0], ["one too many"], 409)
+    # A full tenant's new labels are mapped and not kept.
+    results = submit(keys[0], [label_of(100, point) for point in range(1000)])["results"]
+    assert [(each["identifier"], each["remembered"]) for each in results] == [
+        (f"site/ahu100/p{point}", False) for point in range(1000)
+    ]
     send_unit(0)
 
-    # With room for one label, a batch of two is refused whole, which leaves that room free.
-    call(tenant, "POST", "/labels/forget", {"labels": [label_of(0, 0)]}, 204)
-    submit(keys[0], ["one that fits", "one too many"], 409)
+    # Four gateways race for the last place, and just one label gets it.
+    last = label_of(0, 0)
+    for point in range(50):
+        forget(tenant, last)
+        with ThreadPoolExecutor(4) as pool:
+            results = list(pool.map(lambda n: submit(keys[n], [label_of(100 + n, point)])["results"][0], range(4)))
+        assert [each["identifier"] for each in results] == [f"site/ahu{100 + n}/p{point}" for n in range(4)]
+        [last] = [each["label"] for each in results if "remembered" not in each]
+    forget(tenant, last)
     send_unit(0)
 
 
@@ -100,6 +113,12 @@ def check_largest_conflict(tenant):
     assert len(results) == 1000 and all(each["reason"] == "conflict" and each["rules"] == names for each in results)
 
 
+def check_longest_label(tenant):
+    """One label fills the body, whose limit is 2,000,000 bytes."""
+    label = "x" * (2_000_000 - len(json.dumps({"labels": [""]})))
+    assert submit(tenant, [label])["results"] == [{"label": label, "reason": "too_long", "rules": [], "remembered": False}]
+
+
 server = start()
 try:
     ann = join("ann")
@@ -110,6 +129,7 @@ try:
     server = start()
     check_download(ann)
     assert call(ann, "GET", "/labels?refused=true")["labels"] == []
+    check_longest_label(ann)
     check_largest_conflict(join("bob"))
     check_key_limit(join("cyd"))
 
