@@ -303,6 +303,30 @@ test "with any room, every small batch is answered, and says just which labels w
   })
 }
 
+test "padding and dashes don't change a label's identifier, and it's listed as it was spelled" {
+  with_server(() => {
+    (ann, gateway) = set_up_site("ann")
+    spellings: [(Str, Str?)] = [  // They're in byte order.
+      ("AHU3\u{200b}SAT", "site/ahu3/supply_air/temp"),
+      ("AHU\u{2013}3 SAT", "site/ahu3/supply_air/temp"),
+      ("AHU\u{ff13} SAT", none),
+      ("VAV7 Flow\u{0}\u{0}", "site/vav7/flow"),
+      ("\u{feff}AHU3 SAT", "site/ahu3/supply_air/temp"),
+    ]
+
+    reply = submit(gateway, spellings.map(((label, _)) => copy label))
+    listed = ann.get("/labels")
+    for index, (label, expected) in spellings {
+      expect reply.text_at("results.{index}.label") == label
+      expect listed.text_at("labels.{index}.label") == label
+      match expected {
+        some(identifier) => expect reply.text_at("results.{index}.identifier") == identifier
+        none => expect reply.text_at("results.{index}.reason") == "no_match"
+      }
+    }
+  })
+}
+
 test "a batch that's refused leaves none of its labels behind" {
   with_server(() => {
     ann = sign_up("ann")

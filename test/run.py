@@ -6,15 +6,16 @@ import json
 import os
 import socket
 import subprocess
+import tarfile
 import time
 from concurrent.futures import ThreadPoolExecutor
 
 PORT = int(os.environ["PORT"])
 
 
-def start():
+def start(data="data"):
     """Starts the server, and waits until it's listening."""
-    server = subprocess.Popen([os.environ["PROGRAM"]], stderr=open("server.log", "a"))
+    server = subprocess.Popen([os.environ["PROGRAM"]], env={**os.environ, "DATA": data}, stderr=open("server.log", "a"))
     while server.poll() is None:
         try:
             socket.create_connection(("127.0.0.1", PORT)).close()
@@ -119,6 +120,27 @@ def check_longest_label(tenant):
     assert submit(tenant, [label])["results"] == [{"label": label, "reason": "too_long", "rules": [], "remembered": False}]
 
 
+def check_old_data():
+    """The program that saved this data took a dash for a letter. Ann's rules include `fcu`, with the
+    pattern "fcu\u2013{n:number} rat", and `dash`, whose whole pattern is U+2014."""
+    with tarfile.open(os.path.join(os.path.dirname(__file__), "old_data.tar.gz")) as archive:
+        archive.extractall("old")
+
+    for revision in [4, 5]:  # By the second start, this program has saved the rules again.
+        server = start("old/data")
+        try:
+            ann = call(None, "POST", "/login", {"name": "ann", "password": "a long password"})["token"]
+            reply = submit(ann, ["FCU\u20132 RAT", "FCU-2 RAT", "\u2014", "VAV7 Flow"])
+            assert [each.get("identifier") for each in reply["results"]] == ["fcu2/rat", "fcu2/rat", "unused", "site/vav7/flow"]
+            assert reply["revision"] == revision
+            assert call(ann, "GET", "/rules")["rules"][1]["pattern"] == "fcu\u2013{n:number} rat"
+            call(ann, "PUT", "/settings", {"depth": 8})
+        finally:
+            server.kill()
+            server.wait()
+
+
+check_old_data()
 server = start()
 try:
     ann = join("ann")
