@@ -53,6 +53,22 @@ test "a single best rule maps any label at all" (label: Text) {
   expect map_label(book, label) is :mapped(_, [_])
 }
 
+const gaps = " \u{0}\u{1}\u{1f}\u{7f}\u{200b}\u{feff}\u{2010}\u{2013}\u{2015}\u{2212}"
+
+fn gap_of(choice: u8) -> Char { gaps.char_list()[choice % gaps.char_count()] }
+
+test "however a label and a pattern are padded or joined, the sensor has one identifier" (
+  name: Text,
+  in_pattern: u8,
+  in_label: u8,
+) {
+  (a, b) = (gap_of(in_pattern), gap_of(in_label))
+  template = `site/vav{n}/{p}`
+  plain = book_of([("vav", 1, `vav {n:number} {p} *`, template)])
+  padded = book_of([("vav", 1, "{a}vav{a}\{n:number}{a}\{p}{a}*{a}{a}", template)])
+  expect map_label(padded, "{b}VAV{b}7{b}{name}{b}{b}") == map_label(plain, "VAV 7 {name}")
+}
+
 type Few = Int where 0 <= it <= 2
 
 test "the order in which rules were written makes no difference" (choices: List<(Few, Few, Few)>) {

@@ -26,10 +26,24 @@ test "any label's words fit in an identifier" (label: Text) {
   }
 }
 
+fn is_listed_separator(char: Char) -> Bool {
+  char.is_space()
+    or `-_.,:;/\|#()[]{}*`.char_list().has(char)
+    or Int(char) is 0..=0x1f | 0x7f | 0x200b | 0xfeff | 0x2010..=0x2015 | 0x2212
+}
+
+test "of all characters, just those that README.md lists separate words as a space does" {
+  set_time_limit(120s)
+  for code in 0..=0x10_ffff {
+    char = Char.of(u32(code)) else continue
+    expect (split("{char}x{char}y{char}") == ["x", "y"]) == is_listed_separator(char)
+  }
+}
+
 test "each ASCII character separates words, or is a part of one, as README.md says" {
   for code in 0..128 {
     char = Char(u8(code))
-    expected: List<Text> = if "-_.,:;/\\|#()[]\{}* \t\n\r\u{b}\u{c}".bytes.has(u8(code)) {
+    expected: List<Text> = if is_listed_separator(char) {
       ["x", "y"]
     } else if char is '0'..='9' {
       ["x", "{char}", "y"]
