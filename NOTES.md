@@ -2,7 +2,6 @@
 
 ## Open questions
 - **Is a tenant one person or several?** The spec doesn't say. A tenant is one account, which anyone can create, and its engineers share that login. Its password can't be changed, so an engineer who leaves can't be shut out.
-- **Should padding and look-alike characters be ignored too?** They aren't. A label with a NUL, a byte-order mark, a zero-width space, an en dash or full-width digits doesn't match the rule for its plain spelling.
 
 ## What must always hold
 1. If my best-ranked rules for a label build different identifiers, the label is refused, and the refusal names them.
@@ -18,6 +17,7 @@
 ## Other rules
 - Tied rules that build the same identifier map the label.
 - Punctuation and leading zeros are ignored, in labels and patterns alike.
+- A rule that was saved before control characters and dashes separated words is read as if it had spaces there, at the same revision. If that leaves its pattern empty, it matches the labels that have no words, though such a pattern is refused when it's written.
 - An identifier's length has no limit of its own. Only its segments are counted.
 - The download has every remembered label that today's rules map, and leaves out refused ones. It's for a spreadsheet unless `exact=true`.
 - Several labels may get the same identifier, since that's what aliases are for.

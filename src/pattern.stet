@@ -11,8 +11,23 @@ data Capture { name: Text, kind: Kind }
 type Kind = number | letters | either
 
 pub type Pattern { parts: List<Part> }
-pub Pattern is store.Row
 pub Pattern is Equal
+
+pub Pattern is store.Row {
+  version = 2
+
+  // This can leave no parts, and the pattern then matches the labels that have no words.
+  fn upgrade(take old: PatternV1) -> Pattern { Pattern { parts: old.parts.flat_map(split_again) } }
+}
+
+// In this version, control characters, U+200B, U+FEFF and dashes other than - were parts of words.
+data PatternV1 { parts: List<Part> }
+pub PatternV1 is store.Row
+
+fn split_again(part: Part) -> List<Part> {
+  :literal(word) = part else return [part]
+  words.split_again(word).map(each => Part.literal(each))
+}
 
 // Fails with a Mistake.
 pub fn parse(source: Str) -> Pattern {

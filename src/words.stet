@@ -18,10 +18,18 @@ type CharKind = separator | digit | other
 
 const separators = ascii_set(`-_.,:;/\|#()[]{}*`)
 
-fn kind_of(char: Char) -> CharKind {
-  if char.is_space() or (u8.of(Int(char)) is some(byte) and separators.has(byte)) {
-    return :separator
+// Patterns are saved as words, so changing this takes a new version of Pattern.
+fn is_separator(char: Char) -> Bool {
+  match Int(char) {
+    0..=0x1f | 0x7f => true           // control characters
+    0x200b | 0xfeff => true           // the zero-width space and the byte order mark
+    0x2010..=0x2015 | 0x2212 => true  // dashes and the minus sign
+    else => char.is_space() or (u8.of(Int(char)) is some(byte) and separators.has(byte))
   }
+}
+
+fn kind_of(char: Char) -> CharKind {
+  if is_separator(char) { return :separator }
 
   if char is '0'..='9' { :digit } else { :other }
 }
@@ -58,3 +66,22 @@ fn spell(chars: [Char]) -> Word {
 
   spelled
 }
+
+// Splits a saved word at each character that `spell` wrote in it, and that's now a separator.
+pub fn split_again(word: Word) -> List<Word> {
+  var spaced = ""
+  for index, piece in word.split('_').list() {
+    // Underscores come in pairs, so every second piece is a character's code.
+    if index % 2 == 0 {
+      spaced.add(piece)
+    } else if char_of_code(piece) is some(char) and is_separator(char) {
+      spaced.add(" ")
+    } else {
+      spaced.add("_{piece}_")
+    }
+  }
+
+  spaced.split(' ').filter_map(part => Word.of(part))
+}
+
+fn char_of_code(hex: Str) -> Char? { Char.of(try u32.of(try hex.parse_digits(16))) }
