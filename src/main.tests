@@ -6,7 +6,7 @@ import server/cached
 import server/request_search
 import server/scenarios {
   Reply, TestClient, anonymous, as_user, becomes_true, checkpoint, day, fill_in_path, kill,
-  served_routes, set_disk_fault, start, stored_rows, wait,
+  power_loss, served_routes, set_disk_fault, start, stored_rows, wait,
 }
 import server/two_worlds
 
@@ -779,6 +779,63 @@ test "an old session needs the password to create a key or delete the account" {
     expect ann.post("/keys", `{"label":"roof","password":"ann password"}`).status() == 201
     expect ann.delete("/me").status() == 403
     expect ann.call("DELETE", "/me", `{"password":"ann password"}`).status() == 204
+  })
+}
+
+fn try_password(name: Str, password: Str) -> Reply {
+  anonymous().post("/login", json.object().put("name", name).put("password", password).finish())
+}
+
+fn change_password(client: TestClient, from: Str, to: Str) -> Reply {
+  client.post("/password", json.object().put("password", from).put("new_password", to).finish())
+}
+
+test "a new password ends the old one and each earlier session and key, and keeps the data" {
+  with_server(() => {
+    (ann, gateway) = set_up_site("ann")
+    (bo, bos_gateway) = set_up_site("bo")
+    leaver = log_in("ann")
+    _ = ann.put("/settings", `{"depth":5}`)
+    _ = submit(gateway, ["AHU3 SAT"])
+    paths = ["/rules", "/settings", "/labels", "/mapping.csv"]
+    before = paths.map(path => ann.get(path).body)
+
+    changed = change_password(ann, "ann password", "a fresh secret")
+    expect changed.status() == 200
+    renewed = as_user("ann").with_header("authorization", "Bearer {changed.text_at("token")}")
+    for _ in 0..2 {
+      for client in [ann, leaver, gateway] { expect submit(client, ["AHU3 SAT"]).status() == 401 }
+      expect try_password("ann", "ann password").status() == 401
+      expect try_password("ann", "a fresh secret").status() == 200
+      expect paths.map(path => renewed.get(path).body) == before
+      expect renewed.get("/keys").int_at("keys.size") == 0
+      for client in [bo, bos_gateway] { expect submit(client, ["AHU3 SAT"]).status() == 200 }
+
+      power_loss()
+      start([])
+    }
+
+    expect submit(add_gateway(renewed, "new_roof").0, ["AHU3 SAT"]).status() == 200
+  })
+}
+
+test "a change of password that's refused changes nothing" {
+  with_server(() => {
+    (ann, gateway) = set_up_site("ann")
+    (sender, body, status) = each(
+      (ann, `{"password":"not her password","new_password":"a fresh secret"}`, 403),
+      (ann, `{"new_password":"a fresh secret"}`, 400),
+      (ann, `{"password":null,"new_password":"a fresh secret"}`, 400),
+      (ann, `{"password":"ann password"}`, 400),
+      (ann, `{"password":"ann password","new_password":"short"}`, 400),
+      (gateway, `{"password":"ann password","new_password":"a fresh secret"}`, 403),
+      (anonymous(), `{"password":"ann password","new_password":"a fresh secret"}`, 401),
+    )
+    expect sender.post("/password", body).status() == status
+
+    for client in [ann, gateway] { expect submit(client, ["AHU3 SAT"]).status() == 200 }
+    expect try_password("ann", "ann password").status() == 200
+    expect try_password("ann", "a fresh secret").status() == 401
   })
 }
 
