@@ -1,7 +1,7 @@
 # Notes
 
 ## Open questions
-- **Is a tenant one person or several?** The spec doesn't say. A tenant is one account, which anyone can create, and its engineers share that login. Its password can't be changed, so an engineer who leaves can't be shut out.
+- **Should a `new_password` that equals the current one be refused?** It follows the rules for joining, so it's taken, and every session and key ends. But the password hasn't changed, so a leaver who knows it can log in again.
 
 ## What must always hold
 1. If my best-ranked rules for a label build different identifiers, the label is refused, and the refusal names them.
@@ -13,8 +13,11 @@
 7. My keys, tokens, rules and labels never reach the log.
 8. A label's identifier or reason never depends on the other labels in its batch, or on how full my tenant is.
 9. I never have over 100,000 labels, and each answered label is kept unless its result says `"remembered": false`.
+10. Once I've changed my password, the old one and every earlier session and key stop working, also after a restart. Neither password reaches the log.
 
 ## Other rules
+- A tenant is one account, which anyone can create, and its engineers share that login. Whoever knows the password can change it, and a lost one can't be reset.
+- A change of password gets 403 if the current one is wrong, 400 if either is missing or the new one isn't allowed, and 401 with a gateway's key. After five wrong ones, it may be tried once every 30 s.
 - Tied rules that build the same identifier map the label.
 - Punctuation and leading zeros are ignored, in labels and patterns alike.
 - A rule that was saved before control characters and dashes separated words is read as if it had spaces there, at the same revision. If that leaves its pattern empty, it matches the labels that have no words, though such a pattern is refused when it's written.
@@ -29,6 +32,6 @@
 - A download gets 507 if it needs over 512 MiB of memory, which takes identifiers of well over 1,000 bytes each.
 - Batches with huge replies, as from such identifiers or 1,000 tied rules, get 500 if together they'd use up the server's memory.
 - A tenant's keys may have 128 requests open at once, and so may their sessions. Any more get 429. So may a slow page of labels, if they're already waiting for several.
-- The log says who called which route that writes, without the path's name or id. It also has the id of each key that's revoked, so that this can be repeated after a backup is restored.
+- The log says who called which route that writes, without the path's name or id. It also has the id of each key that's revoked, and of each tenant who changes their password, so that these can be repeated after a backup is restored.
 - A read, or a batch with no new label to keep, that's already under way when its key or session ends may still be answered. Sending it slowly gains about 3 s at most.
 - Any accepted write of a rule or of the depth raises the revision, even if it changes nothing.

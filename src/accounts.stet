@@ -1,4 +1,4 @@
-// Signing up, logging in and leaving.
+// Signing up, logging in, changing the password and leaving.
 import server/account
 import server/http { Anyone, NoLimit, Request, Response, SignedIn }
 import server/members
@@ -12,6 +12,7 @@ pub fn add_routes(edit router: http.Router<Text>) {
   router.with(members.slow, group => {
     group.write("POST /join", join)
     group.write("POST /login", log_in)
+    group.write("POST /password", change_password)
     group.write("DELETE /me", leave)
   })
 
@@ -31,6 +32,17 @@ fn log_in(_: Anyone<NoLimit>, request: Request) -> Response {
 
 fn log_out(caller: SignedIn<Text>, request: Request) -> Response {
   members.log_out(request, caller, database)
+}
+
+// This ends all of the tenant's sessions and keys, and the reply carries a new session's token.
+fn change_password(caller: SignedIn<Text>, request: Request) -> Response {
+  current = account.password_in(request)
+  new = account.password_in(request, "new_password")
+  members.new_password(request, caller, current, new, database, (draft, member) => {
+    // Restoring a backup undoes this, so the operator needs to know that it was done.
+    draft.tx.log_after_commit("accounts: {member.id} changed their password")
+    member.to_response()
+  })
 }
 
 // Ten minutes after logging in, a member has to send their password to do this.

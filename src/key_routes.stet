@@ -1,5 +1,6 @@
 // The keys with which gateways submit labels. A key acts for the tenant who created it, but only on
-// routes that list "key" in their `caller_kinds`. It ends when it's revoked or the tenant leaves.
+// routes that list "key" in their `caller_kinds`. It ends when it's revoked, or when the tenant
+// changes their password or leaves.
 import json { Json }
 import server/account
 import server/api_keys

@@ -5,8 +5,8 @@ import server/access_test { Customer }
 import server/cached
 import server/request_search
 import server/scenarios {
-  Reply, TestClient, anonymous, as_user, becomes_true, checkpoint, day, fill_in_path, kill,
-  power_loss, served_routes, set_disk_fault, start, stored_rows, wait,
+  Reply, TestClient, anonymous, as_user, becomes_true, checkpoint, count_writes_containing, day,
+  fill_in_path, kill, power_loss, served_routes, set_disk_fault, start, stored_rows, wait,
 }
 import server/two_worlds
 
@@ -828,7 +828,7 @@ test "a change of password that's refused changes nothing" {
       (ann, `{"password":null,"new_password":"a fresh secret"}`, 400),
       (ann, `{"password":"ann password"}`, 400),
       (ann, `{"password":"ann password","new_password":"short"}`, 400),
-      (gateway, `{"password":"ann password","new_password":"a fresh secret"}`, 403),
+      (gateway, `{"password":"ann password","new_password":"a fresh secret"}`, 401),
       (anonymous(), `{"password":"ann password","new_password":"a fresh secret"}`, 401),
     )
     expect sender.post("/password", body).status() == status
@@ -836,6 +836,111 @@ test "a change of password that's refused changes nothing" {
     for client in [ann, gateway] { expect submit(client, ["AHU3 SAT"]).status() == 200 }
     expect try_password("ann", "ann password").status() == 200
     expect try_password("ann", "a fresh secret").status() == 401
+  })
+}
+
+fn client_of(login: Reply) -> TestClient { as_user("ann").with_login(login) }
+
+test "a new password is taken just if it would be for joining" {
+  with_server(() => {
+    ann = sign_up("ann")
+    password = each("", "q7-zk!w", "q7-zk!wp", "password", "q7".repeat(2_048), "q7".repeat(2_049))
+    joining = json.object().put("name", "bo").put("password", password).finish()
+    expected = if anonymous().post("/join", joining).status() == 400 { 400 } else { 200 }
+    expect change_password(ann, "ann password", password).status() == expected
+  })
+}
+
+test "setting the same password again still ends sessions and keys" {
+  with_server(() => {
+    (ann, gateway) = set_up_site("ann")
+    expect change_password(ann, "ann password", "ann password").status() == 200
+    for client in [ann, gateway] { expect submit(client, ["a"]).status() == 401 }
+    expect try_password("ann", "ann password").status() == 200
+  })
+}
+
+test "a leaver who logs in or makes a key during a change of password keeps neither" {
+  with_server(() => {
+    (ann, leaver) = (sign_up("ann"), log_in("ann"))
+    (changed, login, created) = simulate(
+      only: [],
+      () => tasks.all(
+        () => change_password(ann, "ann password", "a fresh secret"),
+        () => try_password("ann", "ann password"),
+        () => leaver.post("/keys", `{"label":"spare","password":"ann password"}`),
+      ),
+    )
+
+    expect changed.status() == 200
+    if login.status() == 200 { expect client_of(login).get("/rules").status() == 401 }
+    if created.status() == 201 {
+      key = as_user("spare").with_header("authorization", "Bearer {created.text_at("key")}")
+      expect submit(key, []).status() == 401
+    }
+
+    expect client_of(changed).get("/keys").int_at("keys.size") == 0
+  })
+}
+
+test "of two changes of password that are sent together, just one is made" {
+  with_server(() => {
+    clients = [sign_up("ann"), log_in("ann")]
+    replies = simulate(
+      only: [],
+      () => tasks.map_index(
+        2,
+        i => change_password(clients[i], "ann password", "fresh secret {i}"),
+      ),
+    )
+
+    expect replies.count(reply => reply.status() == 200) == 1
+    for i, reply in replies {
+      expect (try_password("ann", "fresh secret {i}").status() == 200) == (reply.status() == 200)
+    }
+  })
+}
+
+test "a leaver can't get the new token by repeating the change's idempotency key" {
+  with_server(() => {
+    ann = sign_up("ann").with_header("idempotency-key", "the-change-of-password")
+    expect change_password(ann, "ann password", "a fresh secret").status() == 200
+    expect change_password(ann, "ann password", "a fresh secret").status() == 401
+  })
+}
+
+test "whatever fails, the password, the sessions and the keys end together or not at all" {
+  with_server(() => {
+    (ann, gateway) = set_up_site("ann")
+    changed = simulate(() => change_password(ann, "ann password", "a fresh secret"))
+
+    is_changed = try_password("ann", "a fresh secret").status() == 200
+    if changed.end is :status(200) { expect is_changed }
+    expected = if is_changed { 401 } else { 200 }
+    expect try_password("ann", "ann password").status() == expected
+    for client in [ann, gateway] { expect submit(client, []).status() == expected }
+  })
+}
+
+test "a change of password is logged, but neither password is logged or saved" {
+  with_server(() => {
+    since = checkpoint()
+    (old_one, new_one) = ("vault_old_secret", "vault_new_secret")
+    ann = client_of(anonymous().post("/join", "name=ann&password={old_one}", :form))
+    expect change_password(ann, new_one, old_one).status() == 403
+    expect change_password(ann, old_one, new_one.repeat(300)).status() == 400
+    for body in ["\{\"{old_one}\":\"{new_one}\"}", "\{\"password\":{old_one} {new_one}"] {
+      expect ann.post("/password?password={old_one}&new_password={new_one}", body).status() == 400
+    }
+
+    expect not since.was_logged("changed their password")
+    changed = change_password(ann, old_one, new_one)
+    expect since.was_logged("{changed.text_at("id")} changed their password")
+
+    wait(1m)
+    for secret in [old_one, new_one, changed.text_at("token")] {
+      expect since.places_reached(secret) == [] and count_writes_containing(secret) == 0
+    }
   })
 }
 
@@ -881,7 +986,8 @@ test "whatever a caller sends, no secret and none of a tenant's words are logged
 
 // Creates one tenant for the next three tests, which find each route by themselves.
 fn set_up_customer(name: Str) -> Customer {
-  (owner, spare) = (sign_up(name), log_in(name))
+  changed = change_password(sign_up(name), "{name} password", "{name} password")
+  (owner, spare) = (as_user(name).with_login(changed), log_in(name))
   expect put_rule(owner, "{name}_sat", 1, "{name} sat", "{name}/sat").status() == 201
   (gateway, _) = add_gateway(owner, "{name}_gateway")
   (retired, retired_id) = add_gateway(owner, "{name}_retired")
@@ -916,5 +1022,8 @@ test "nobody else can tell what Ann has saved" {
     outsiders = [bo, anonymous()]
     _ = worlds.secretly(ann, outsiders, () => put_rule(ann, "secret", 2, "*", "secret"))
     _ = worlds.secretly(ann, outsiders, () => submit(ann, ["secret label"]))
+    for outsider in outsiders {
+      _ = change_password(outsider, "ann password", "a fresh secret")
+    }
   })
 }

@@ -93,10 +93,16 @@ def fill_tenant(tenant):
 
 
 def check_key_limit(tenant):
-    ids = [call(tenant, "POST", "/keys", {"label": f"gateway {n}"}, 201)["id"] for n in range(1000)]
+    """Returns the 1,000 keys that the tenant is left with."""
+    keys = [call(tenant, "POST", "/keys", {"label": f"gateway {n}"}, 201) for n in range(1000)]
     call(tenant, "POST", "/keys", {"label": "one too many"}, 409)
-    call(tenant, "DELETE", f"/keys/{ids[0]}", status=204)
-    call(tenant, "POST", "/keys", {"label": "replacement"}, 201)
+    call(tenant, "DELETE", f"/keys/{keys[0]['id']}", status=204)
+    keys[0] = call(tenant, "POST", "/keys", {"label": "replacement"}, 201)
+    return [each["key"] for each in keys]
+
+
+def change_password(tenant, old, new):
+    return call(tenant, "POST", "/password", {"password": old, "new_password": new})["token"]
 
 
 def check_download(tenant):
@@ -153,7 +159,21 @@ try:
     assert call(ann, "GET", "/labels?refused=true")["labels"] == []
     check_longest_label(ann)
     check_largest_conflict(join("bob"))
-    check_key_limit(join("cyd"))
+    cyd = join("cyd")
+    keys = check_key_limit(cyd)
+
+    # The longest passwords, with nearly every byte written as a JSON escape.
+    first, second = "\x01\x02" * 2047 + "q1", "\x01\x02" * 2047 + "q2"
+    between = change_password(cyd, "a long password", first)
+    latest = change_password(between, first, second)
+    server.kill()
+    server.wait()
+    server = start()
+    for ended in [cyd, between, *keys]:
+        call(ended, "POST", "/batches", {"labels": []}, 401)
+    for password, status in [("a long password", 401), (first, 401), (second, 200)]:
+        call(None, "POST", "/login", {"name": "cyd", "password": password}, status)
+    call(latest, "POST", "/keys", {"label": "new gateway"}, 201)
 
     server.terminate()
     assert server.wait(10) == 0
