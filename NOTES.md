@@ -17,7 +17,7 @@
 
 ## Other rules
 - A tenant is one account, which anyone can create, and its engineers share that login. Whoever knows the password can change it, and a lost one can't be reset.
-- A change of password gets 403 if the current one is wrong, 400 if either is missing or the new one isn't allowed, and 401 with a gateway's key. After five wrong ones, it may be tried once every 30 s.
+- A change of password gets 403 if the current one is wrong, 400 if either is missing or the new one isn't allowed, and 401 with a gateway's key. After five wrong ones, it may be tried only once every 30 s.
 - Tied rules that build the same identifier map the label.
 - Punctuation and leading zeros are ignored, in labels and patterns alike.
 - A rule that was saved before control characters and dashes separated words is read as if it had spaces there, at the same revision. If that leaves its pattern empty, it matches the labels that have no words, though such a pattern is refused when it's written.
