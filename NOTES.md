@@ -1,26 +1,33 @@
 # Notes
 
 ## Open questions
-- **Should a `new_password` that equals the current one be refused?** It follows the rules for joining, so it's taken, and every session and key ends. But the password hasn't changed, so a leaver who knows it can log in again.
+None.
 
 ## What must always hold
 1. If my best-ranked rules for a label build different identifiers, the label is refused, and the refusal names them.
 2. If one of my rules outranks every other that matches a label, the label gets that rule's identifier, and is never refused.
 3. Every identifier is non-empty segments of lowercase letters, digits and underscores, joined by slashes, and has no more segments than my depth.
-4. The same label under the same rules always gets the same identifier, whatever order I wrote them in.
-5. Once I've edited a rule, I never get a mapping that was made under the old rules.
-6. No other tenant sees or changes my rules or labels, and a gateway's key can only submit labels.
-7. My keys, tokens, rules and labels never reach the log.
+4. The same label under the same rules and vocabularies always gets the same identifier, whatever order I wrote the rules, terms and spellings in.
+5. Once I've edited a rule or a vocabulary, I never get a mapping that was made under the old one.
+6. No other tenant sees or changes my rules, vocabularies or labels, and a gateway's key can only submit labels.
+7. My keys, tokens, rules, vocabularies and labels never reach the log.
 8. A label's identifier or reason never depends on the other labels in its batch, or on how full my tenant is.
 9. I never have over 100,000 labels, and each answered label is kept unless its result says `"remembered": false`.
 10. Once I've changed my password, the old one and every earlier session and key stop working, also after a restart. Neither password reaches the log.
+11. Whatever I edit, every vocabulary that a rule uses exists, and every rule fits my depth with the deepest term in each place.
+12. A spelling has one meaning in its vocabulary.
 
 ## Other rules
 - A tenant is one account, which anyone can create, and its engineers share that login. Whoever knows the password can change it, and a lost one can't be reset.
 - A change of password gets 403 if the current one is wrong, 400 if either is missing or the new one isn't allowed, and 401 with a gateway's key. After five wrong ones, it may be tried only once every 30 s.
+- A new password that equals the current one isn't allowed, even with its accents encoded another way. That's only said once the current one has been checked.
 - Tied rules that build the same identifier map the label.
 - Punctuation and leading zeros are ignored, in labels and patterns alike.
 - A rule that was saved before control characters and dashes separated words is read as if it had spaces there, at the same revision. If that leaves its pattern empty, it matches the labels that have no words, though such a pattern is refused when it's written.
+- A pattern gets 400, and not 409, if what follows its `@` couldn't be a vocabulary's name.
+- A vocabulary that's malformed gets 400, even if it's also over a limit. So does one that lists a term twice.
+- A vocabulary that's being replaced doesn't count toward the limits on its replacement.
+- Where several rules are in a vocabulary's way, or several spellings clash, the error names just one rule or one pair of terms.
 - An identifier's length has no limit of its own. Only its segments are counted.
 - The download has every remembered label that today's rules map, and leaves out refused ones. It's for a spreadsheet unless `exact=true`.
 - Several labels may get the same identifier, since that's what aliases are for.
@@ -34,4 +41,4 @@
 - A tenant's keys may have 128 requests open at once, and so may their sessions. Any more get 429. So may a slow page of labels, if they're already waiting for several.
 - The log says who called which route that writes, without the path's name or id. It also has the id of each key that's revoked, and of each tenant who changes their password, so that these can be repeated after a backup is restored.
 - A read, or a batch with no new label to keep, that's already under way when its key or session ends may still be answered. Sending it slowly gains about 3 s at most.
-- Any accepted write of a rule or of the depth raises the revision, even if it changes nothing.
+- Any accepted write of a rule, a vocabulary or the depth raises the revision, even if it changes nothing.
