@@ -1,4 +1,7 @@
 // Signing up, logging in, changing the password and leaving.
+import error
+import json
+import unicode
 import server/account
 import server/http { Anyone, NoLimit, Request, Response, SignedIn }
 import server/members
@@ -35,14 +38,44 @@ fn log_out(caller: SignedIn<Text>, request: Request) -> Response {
 }
 
 // This ends all of the tenant's sessions and keys, and the reply carries a new session's token.
-fn change_password(caller: SignedIn<Text>, request: Request) -> Response {
+fn change_password(
+  caller: SignedIn<Text>,
+  request: Request,
+  body: http.Body,
+  form: http.Later<PasswordForm>,
+) -> Response {
   current = account.password_in(request)
   new = account.password_in(request, "new_password")
+  is_unchanged = repeats_password(body, form)
   members.new_password(request, caller, current, new, database, (draft, member) => {
+    // `current` has been checked by now, so a wrong one has got 403. Failing undoes the change.
+    if is_unchanged {
+      refusal = error.bad_request("must differ from the current password", code: "bad_password")
+      fail error.with_field(refusal, "new_password")
+    }
+
     // Restoring a backup undoes this, so the operator needs to know that it was done.
     draft.tx.log_after_commit("accounts: {member.id} changed their password")
     member.to_response()
   })
+}
+
+data PasswordForm is http.Form { password: Text, new_password: Text }
+
+// This reads the passwords again, from JSON or a form. An `account.Password` can't be compared, and
+// `account.text_in` refuses a NUL, which a password may have.
+fn repeats_password(body: http.Body, form: http.Later<PasswordForm>) -> Bool {
+  PasswordForm { password, new_password } = {
+    sent = json.parse(body.bytes)
+    PasswordForm {
+      password: sent.at("password").text(),
+      new_password: sent.at("new_password").text(),
+    }
+  } catch _ {
+    form.read()
+  }
+
+  unicode.nfc(password) == unicode.nfc(new_password)  // That's the form in which they're hashed.
 }
 
 // Ten minutes after logging in, a member has to send their password to do this.

@@ -824,6 +824,9 @@ test "a change of password that's refused changes nothing" {
     (ann, gateway) = set_up_site("ann")
     (sender, body, status) = each(
       (ann, `{"password":"not her password","new_password":"a fresh secret"}`, 403),
+      (ann, `{"password":"not her password","new_password":"not her password"}`, 403),
+      (ann, `{"password":"not her password","new_password":"ann password"}`, 403),
+      (ann, `{"password":"ann password","new_password":"ann password"}`, 400),
       (ann, `{"new_password":"a fresh secret"}`, 400),
       (ann, `{"password":null,"new_password":"a fresh secret"}`, 400),
       (ann, `{"password":"ann password"}`, 400),
@@ -851,12 +854,47 @@ test "a new password is taken just if it would be for joining" {
   })
 }
 
-test "setting the same password again still ends sessions and keys" {
+test "the current password is refused as the new one, however it's sent" {
   with_server(() => {
-    (ann, gateway) = set_up_site("ann")
-    expect change_password(ann, "ann password", "ann password").status() == 200
-    for client in [ann, gateway] { expect submit(client, ["a"]).status() == 401 }
-    expect try_password("ann", "ann password").status() == 200
+    password = "café \u{0} secret"
+    ann = client_of(change_password(sign_up("ann"), "ann password", password))
+    (gateway, _) = add_gateway(ann, "roof")
+    since = checkpoint()
+    for reply in [
+      change_password(ann, password, password),
+      change_password(ann, password, "cafe\u{301} \u{0} secret"),
+      ann.post(
+        "/password",
+        "password=caf%C3%A9+%00+secret&new_password=caf%c3%a9%20%00+secret",
+        :form,
+      ),
+    ] {
+      expect reply.status() == 400 and reply.text_at("field") == "new_password"
+    }
+
+    expect not since.was_logged("changed their password")
+    for client in [ann, gateway] { expect submit(client, ["a"]).status() == 200 }
+    different = "password=caf%C3%A9+%00+secret&new_password=caf%C3%A9+%00+Secret"
+    expect ann.post("/password", different, :form).status() == 200
+  })
+}
+
+test "a change of password may be sent in any way that a login may" {
+  with_server(() => {
+    part = "--edge\r\nContent-Disposition: form-data; name="
+    (media_type, body) = each(
+      ("text/plain", `{"password":"ann password","new_password":"NEW","other":"\ud800"}`),
+      ("application/x-www-form-urlencoded", `{"password":"ann password","new_password":"NEW"}`),
+      ("application/x-www-form-urlencoded", "password=ann+password&new_password=NEW&other=1"),
+      (
+        "multipart/form-data; boundary=edge",
+        "{part}\"password\"\r\n\r\nann password\r\n{part}\"new_password\"\r\n\r\nNEW\r\n--edge--\r\n",
+      ),
+    )
+    ann = sign_up("ann").with_header("content-type", media_type)
+    for (new, status) in [("ann password", 400), ("a fresh secret", 200)] {
+      expect ann.call_with_bytes("POST", "/password", body.replace("NEW", new)).status() == status
+    }
   })
 }
 
@@ -986,7 +1024,10 @@ test "whatever a caller sends, no secret and none of a tenant's words are logged
 
 // Creates one tenant for the next three tests, which find each route by themselves.
 fn set_up_customer(name: Str) -> Customer {
-  changed = change_password(sign_up(name), "{name} password", "{name} password")
+  // It's changed there and back, so that the search can replay the first change.
+  between =
+    as_user(name).with_login(change_password(sign_up(name), "{name} password", "a passing secret"))
+  changed = change_password(between, "a passing secret", "{name} password")
   (owner, spare) = (as_user(name).with_login(changed), log_in(name))
   expect put_rule(owner, "{name}_sat", 1, "{name} sat", "{name}/sat").status() == 201
   (gateway, _) = add_gateway(owner, "{name}_gateway")
