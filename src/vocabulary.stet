@@ -1,0 +1,103 @@
+// A vocabulary lists the spellings of some terms, such as `SAT` and `supply air temp` for
+// `supply_air/temp`, so that one rule can match them all.
+import error
+import server/store
+import ./words { Word }
+
+// One or more segments of an identifier, joined by slashes.
+pub type Term = Text where it.split('/').all(words.is_segment)
+
+pub fn depth_of(term: Term) -> Size { term.bytes.count(byte => byte == '/') + 1 }
+
+pub type Name = Text where it.size <= 64 and words.is_segment(it)
+
+// Each term with its spellings, as their author wrote them.
+pub type Terms = Map<Text, List<Text>>
+
+// Looking up is by words, so like a pattern's, these need a new version if `words.split` changes.
+pub type Vocabulary {
+  pub readonly terms: Terms,
+  pub readonly spelling_count: Size,
+  // How many segments its deepest term has.
+  pub readonly depth: Size,
+  // The term for each spelling's phrase.
+  meanings: Map<Text, Term>,
+  // The most words in a spelling that begins with this word. Most of a label's words begin none, so
+  // this rules them out with one lookup.
+  longest: Map<Word, Size>,
+}
+  claim @depth >= 1
+  claim every _, term in @meanings { depth_of(term) <= @depth }
+
+pub Vocabulary is store.Row
+pub Vocabulary is Equal
+
+pub type Invalid =
+  | no_terms
+  | bad_term(term: Text, message: error.Sentence)
+  | same_words(term: Text, other: Text)
+
+// The words, each followed by a space. A word has no space, so only the same words give the same
+// phrase. It takes far less memory than a list of them.
+fn phrase_of(spelling: [Word]) -> Text {
+  var phrase = ""
+  for word in spelling { phrase.add("{word} ") }
+  phrase
+}
+
+// Fails with an Invalid.
+pub fn Vocabulary.new(terms: Terms) -> Vocabulary {
+  if terms.is_empty() { fail Invalid.no_terms }
+
+  var meanings = Map<Text, Term>(), longest = Map<Word, Size>()
+  var spelling_count: Size = 0, depth: Size = 0
+  for text, spellings in terms {
+    term = parse_term(text, spellings)
+    depth = max(depth, depth_of(term))
+    spelling_count += spellings.size
+    for source in spellings {
+      spelling = parse_spelling(term, source)
+      if meanings.put(phrase_of(spelling), term) is some(other) and other != term {
+        fail Invalid.same_words(term: term, other: other)
+      }
+
+      longest[spelling[0]] = max(longest.get(spelling[0]) else 0, spelling.size)
+    }
+  }
+
+  Vocabulary { terms, spelling_count, depth, meanings, longest }
+}
+
+fn parse_term(text: Str, spellings: [Text]) -> Term {
+  if text.size > 255 {
+    fail Invalid.bad_term(term: text, message: "has over 255 bytes")
+  }
+
+  if spellings.is_empty() {
+    fail Invalid.bad_term(term: text, message: "needs a spelling")
+  }
+
+  Term.of(text) else fail Invalid.bad_term(
+    term: text,
+    message: "must be segments of a-z, 0-9 and _, joined by slashes",
+  )
+}
+
+fn parse_spelling(term: Str, source: Str) -> List<Word> {
+  if source.size > 255 {
+    fail Invalid.bad_term(term: term, message: "has a spelling of over 255 bytes")
+  }
+
+  spelling = words.split(source)
+  if spelling.is_empty() {
+    fail Invalid.bad_term(term: term, message: "has a spelling without words")
+  }
+
+  spelling
+}
+
+// Returns the term that has a spelling with just these words.
+pub fn Vocabulary.term_for(self, spelling: [Word]) -> Term? {
+  if spelling.size > try @longest.get(try spelling.first()) { return none }
+  @meanings.get(phrase_of(spelling))
+}
