@@ -17,6 +17,7 @@ import ./key_routes
 import ./label_routes
 import ./rule_routes
 import ./state { database }
+import ./vocabulary_routes
 
 // A stored row can only be read for its owner, once they've signed in or in a change that's made
 // for them, and by the store's rules. That takes this claim and those in src/access.stet. It
@@ -31,6 +32,7 @@ fn add_routes(edit router: http.Router<Text>) {
   accounts.add_routes(edit router)
   key_routes.add_routes(edit router)
   rule_routes.add_routes(edit router)
+  vocabulary_routes.add_routes(edit router)
   label_routes.add_routes(edit router)
   download.add_routes(edit router)
   router.health("/healthz", () => true)

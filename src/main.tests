@@ -35,6 +35,10 @@ fn put_rule(client: TestClient, name: Str, rank: Int, pattern: Str, template: St
   client.put("/rules/{name}", body.finish())
 }
 
+fn put_vocabulary(client: TestClient, name: Str, terms: Str) -> Reply {
+  client.put("/vocabularies/{name}", "\{\"terms\":{terms}}")
+}
+
 fn submit(client: TestClient, labels: List<Text>) -> Reply {
   client.post("/batches", json.object().put("labels", labels).finish())
 }
@@ -103,6 +107,105 @@ test "of a deep rule and a lower depth that are sent together, only one is saved
     )
     expect (rule.status(), depth.status()) is (201, 409) | (409, 200)
     expect (if rule.status() == 409 { rule } else { depth }).text_at("error") == "too_deep"
+  })
+}
+
+const equip_terms = `{"ahu":["AHU","air handler"],"vav":["VAV"]}`
+
+const point_terms = `{"supply_air/temp":["SAT","supply air temp","SupAirT"],`
+  + `"supply_air/temp/setpoint":["SAT SP"],"zone/co2":["CO2"]}`
+
+fn revision_of(client: TestClient) -> Int { client.get("/vocabularies").int_at("revision") }
+
+test "vocabularies are added, replaced whole, listed by name as written, and deleted" {
+  with_server(() => {
+    ann = sign_up("ann")
+    expect put_vocabulary(ann, "point", point_terms).status() == 201
+    expect put_vocabulary(ann, "equip", equip_terms).status() == 201
+    unsorted = `{"vav":["V.A.V.","VAV","VAV"],"fcu":["FCU"]}`
+    expect put_vocabulary(ann, "equip", unsorted).status() == 200
+
+    kill()
+    start([])
+    listed = ann.get("/vocabularies")
+    expect listed.int_at("revision") == 3 and listed.int_at("vocabularies.size") == 2
+    expect listed.json_at("vocabularies.0") == `{"name":"equip","terms":` + unsorted + "}"
+    expect listed.json_at("vocabularies.1") == `{"name":"point","terms":` + point_terms + "}"
+
+    expect ann.delete("/vocabularies/equip").status() == 204
+    expect ann.delete("/vocabularies/equip").status() == 404
+    expect revision_of(ann) == 4 and ann.get("/vocabularies").int_at("vocabularies.size") == 1
+  })
+}
+
+test "a vocabulary that can't be read is refused, and the reply says where" {
+  with_server(() => {
+    ann = sign_up("ann")
+    long = "a".repeat(256)
+    for (name, terms, field) in [
+      ("v", `{"Supply":["a"]}`, "terms.Supply"),
+      ("v", `{"a//b":["a"]}`, "terms.a//b"),
+      ("v", `{"a/":["a"]}`, "terms.a/"),
+      ("v", `{"a":["--"]}`, "terms.a"),
+      ("v", `{"a":[]}`, "terms.a"),
+      ("v", json.object().put("a", [long]).finish(), "terms.a"),
+      ("v", `{}`, "terms"),
+      ("V", equip_terms, "name"),
+      ("v".repeat(65), equip_terms, "name"),
+    ] {
+      refused = put_vocabulary(ann, name, terms)
+      expect refused.status() == 400 and refused.text_at("field") == field
+    }
+
+    for terms in [json.object().put(long, ["a"]).finish(), `{"a":["x"],"a":["y"]}`, "null"] {
+      expect put_vocabulary(ann, "v", terms).status() == 400
+    }
+
+    expect ann.get("/vocabularies").body == `{"revision":0,"vocabularies":[]}`
+  })
+}
+
+test "the same words under two terms are refused, and the error names both" {
+  with_server(() => {
+    ann = sign_up("ann")
+    refused = put_vocabulary(ann, "v", `{"supply":["SA-T"],"space":["sa t"]}`)
+    expect refused.status() == 400 and refused.text_at("error") == "bad_vocabulary"
+    expect refused.text_at("message")
+      == "the terms supply and space have spellings with the same words"
+    expect put_vocabulary(ann, "v", `{"supply":["SA-T","sa t"]}`).status() == 201
+  })
+}
+
+// One term with this many spellings, which are all the same.
+fn repeats(spelling: Str, count: Int) -> Text {
+  json.object().put("x", List.filled_by(count, _ => Text(spelling))).finish()
+}
+
+test "a tenant may have 100 vocabularies with 10,000 spellings, and a body 2,000,000 bytes" {
+  with_server(() => {
+    ann = sign_up("ann")
+    expect put_vocabulary(ann, "v0", repeats("a", 10_001)).text_at("error") == "too_many_spellings"
+    expect put_vocabulary(ann, "v0", equip_terms.pad_end(1_999_991)).status() == 413
+    expect put_vocabulary(ann, "v0", equip_terms.pad_end(1_999_990)).status() == 201
+    for index in 1..100 {
+      expect put_vocabulary(ann, "v{index}", repeats("a", 1)).status() == 201
+    }
+
+    refused = put_vocabulary(ann, "another", repeats("a", 1))
+    expect refused.status() == 409 and refused.text_at("error") == "too_many_vocabularies"
+    expect put_vocabulary(ann, "v0", repeats("a", 9_902)).status() == 409
+    expect put_vocabulary(ann, "v0", repeats("a", 9_901)).status() == 200
+    expect revision_of(ann) == 101
+  })
+}
+
+test "of two vocabularies that are sent together and don't both fit, only one is saved" {
+  with_server(() => {
+    ann = sign_up("ann")
+    _ = put_vocabulary(ann, "most", repeats("a", 9_996))
+    replies =
+      simulate(only: [], () => tasks.map_index(2, i => put_vocabulary(ann, "v{i}", equip_terms)))
+    expect replies.map(reply => reply.status()).sorted() == [201, 409]
   })
 }
 
@@ -991,6 +1094,15 @@ test "whatever a caller sends, no secret and none of a tenant's words are logged
     key = ann.post("/keys", `{"label":"vault_gateway"}`).text_at("key")
     expect put_rule(ann, "vault_rule", 1, "vault_label", "vault_door").status() == 201
     expect submit(ann, ["vault_label"]).text_at("results.0.identifier") == "vault_door"
+    for (terms, status) in [
+      (`{"vault_term":["vault_spelling"]}`, 201),
+      (`{"vault_term":["vault_spelling"],"other":["vault_spelling"]}`, 400),
+      (`{"vault_term/":["vault_spelling"]}`, 400),
+      (`{"vault_term":["vault_spelling",1]}`, 400),
+      (`{"vault_term":["a"],"vault_term":["b"]}`, 400),
+    ] {
+      expect put_vocabulary(ann, "vault_words", terms).status() == status
+    }
 
     texts: [(Str, Str)] = [
       ("a key", key),
@@ -999,6 +1111,9 @@ test "whatever a caller sends, no secret and none of a tenant's words are logged
       ("a rule's name", "vault_rule"),
       ("a label", "vault_label"),
       ("an identifier", "vault_door"),
+      ("a vocabulary's name", "vault_words"),
+      ("a term", "vault_term"),
+      ("a spelling", "vault_spelling"),
     ]
 
     for index, (method, pattern) in served_routes() {
@@ -1018,6 +1133,9 @@ test "whatever a caller sends, no secret and none of a tenant's words are logged
       a rule's name: nowhere
       a label: nowhere
       an identifier: nowhere
+      a vocabulary's name: nowhere
+      a term: nowhere
+      a spelling: nowhere
       """)
   })
 }
@@ -1030,6 +1148,8 @@ fn set_up_customer(name: Str) -> Customer {
   changed = change_password(between, "a passing secret", "{name} password")
   (owner, spare) = (as_user(name).with_login(changed), log_in(name))
   expect put_rule(owner, "{name}_sat", 1, "{name} sat", "{name}/sat").status() == 201
+  terms = json.object().put("{name}/temp", ["{name} temp"]).finish()
+  expect put_vocabulary(owner, "{name}_point", terms).status() == 201
   (gateway, _) = add_gateway(owner, "{name}_gateway")
   (retired, retired_id) = add_gateway(owner, "{name}_retired")
   expect submit(gateway, ["{name} sat", "{name} oat"]).status() == 200
@@ -1062,6 +1182,11 @@ test "nobody else can tell what Ann has saved" {
     (ann, bo) = (set_up_customer("ann").people[0], set_up_customer("bo").people[0])
     outsiders = [bo, anonymous()]
     _ = worlds.secretly(ann, outsiders, () => put_rule(ann, "secret", 2, "*", "secret"))
+    _ = worlds.secretly(
+      ann,
+      outsiders,
+      () => put_vocabulary(ann, "secret", `{"secret":["secret"]}`),
+    )
     _ = worlds.secretly(ann, outsiders, () => submit(ann, ["secret label"]))
     for outsider in outsiders {
       _ = change_password(outsider, "ann password", "a fresh secret")

@@ -67,7 +67,7 @@ fn delete_rule(caller: SignedIn<Text>, request: Request, name: RuleName) -> Resp
 }
 
 // Reads, edits and saves the caller's rulebook in one change.
-fn edit_rulebook(
+pub fn edit_rulebook(
   caller: SignedIn<Text>,
   request: Request,
   make_edit: pure fn(edit Rulebook) -> Response fails Rejection,
@@ -89,6 +89,15 @@ fn error_for(rejection: Rejection) -> error.Error {
     )
     :too_many_rules =>
       error.conflict("a tenant may have {rulebook.max_rules} rules", code: "too_many_rules")
+    :too_many_vocabularies => error.conflict(
+      "a tenant may have {rulebook.max_vocabularies} vocabularies",
+      code: "too_many_vocabularies",
+    )
+    :too_many_spellings => error.conflict(
+      "a tenant may have {rulebook.max_spellings} spellings",
+      code: "too_many_spellings",
+    )
     :no_such_rule => error.not_found("there's no such rule")
+    :no_such_vocabulary => error.not_found("there's no such vocabulary")
   }
 }

@@ -1,10 +1,14 @@
-// One tenant's rules, and the depth that their identifiers have to fit. A rule that's too deep is
-// refused here, as it's written, because a label that it matched couldn't be refused later.
+// One tenant's rules and vocabularies, and the depth that their identifiers have to fit. A rule
+// that's too deep is refused here, as it's written, because a label that it matched couldn't be
+// refused later.
 import server/store
 import ./rule { Rule }
+import ./vocabulary { Vocabularies, Vocabulary }
 import ./words
 
 pub const max_rules = 1_000
+pub const max_vocabularies = 100
+pub const max_spellings = 10_000
 
 // The most segments that an identifier may have.
 pub type Depth = Int where 1 <= it <= 32
@@ -13,6 +17,7 @@ pub type RuleName = Text where it.size <= 64 and words.is_segment(it)
 
 pub type Rulebook {
   pub readonly rules: Map<RuleName, Rule> = Map(),
+  pub readonly vocabularies: Vocabularies = Map(),
   pub readonly depth: Depth = 8,
   // Every edit raises this, so one tenant never has two different rulebooks with the same revision.
   pub readonly revision: Int = 0,
@@ -24,10 +29,17 @@ pub Rulebook is store.Row
 pub Rulebook is Equal
 
 // Why an edit was turned down.
-pub type Rejection = too_deep(rule_depth: Size, depth: Depth) | too_many_rules | no_such_rule
+pub type Rejection =
+  | too_deep(rule_depth: Size, depth: Depth)
+  | too_many_rules
+  | too_many_vocabularies
+  | too_many_spellings
+  | no_such_rule
+  | no_such_vocabulary
 
 pub fn Rulebook.new() -> Rulebook {
   claim result.rules.is_empty() and result.depth == 8 and result.revision == 0
+  claim result.vocabularies.is_empty()
 
   Rulebook {}
 }
@@ -35,7 +47,7 @@ pub fn Rulebook.new() -> Rulebook {
 pub fn Rulebook.set_depth(edit self, depth: Depth) {
   claim succeeds == every _, rule in old @rules { rule.depth() <= depth }
   claim if succeeds { @depth == depth and @revision > old @revision }
-  claim identical(@rules, old @rules)
+  claim identical(@rules, old @rules) and identical(@vocabularies, old @vocabularies)
   claim if fails { identical(self, old self) }
 
   for _, rule in @rules {
@@ -48,11 +60,13 @@ pub fn Rulebook.set_depth(edit self, depth: Depth) {
   @revision += 1
 }
 
-// The depth and every other rule are as they were.
+// The depth, the vocabularies and every other rule are as they were.
 pub spec fn Rulebook.differs_only_at(self, before: Rulebook, name: [u8]) -> Bool {
-  @depth == before.depth and every other: RuleName {
-    other == name or @rules.get(other) == before.rules.get(other)
-  }
+  @depth == before.depth
+    and identical(@vocabularies, before.vocabularies)
+    and every other: RuleName {
+      other == name or @rules.get(other) == before.rules.get(other)
+    }
 }
 
 // Adds the rule, or replaces the one that has this name.
@@ -80,5 +94,41 @@ pub fn Rulebook.remove(edit self, name: RuleName) {
   claim if fails { identical(self, old self) }
 
   if @rules.swap_remove(name) is none { fail Rejection.no_such_rule }
+  @revision += 1
+}
+
+// The depth, the rules and every other vocabulary are as they were.
+pub spec fn Rulebook.differs_only_at_vocabulary(self, before: Rulebook, name: [u8]) -> Bool {
+  @depth == before.depth and identical(@rules, before.rules) and every other: vocabulary.Name {
+    other == name or identical(@vocabularies.get(other), before.vocabularies.get(other))
+  }
+}
+
+// Adds the vocabulary, or replaces the one that has this name.
+pub fn Rulebook.put_vocabulary(edit self, name: vocabulary.Name, take new: Frozen<Vocabulary>) {
+  claim if succeeds {
+    identical(@vocabularies.get(name), some(new)) and @revision > old @revision
+  }
+
+  claim @differs_only_at_vocabulary(old self, name)
+  claim if fails { identical(self, old self) }
+
+  var vocabularies = copy @vocabularies
+  vocabularies[name] = new
+  if vocabularies.size > max_vocabularies { fail Rejection.too_many_vocabularies }
+  if vocabularies.values().sum(each => each.spelling_count) > max_spellings {
+    fail Rejection.too_many_spellings
+  }
+
+  @vocabularies = vocabularies
+  @revision += 1
+}
+
+pub fn Rulebook.remove_vocabulary(edit self, name: vocabulary.Name) {
+  claim if succeeds { not @vocabularies.has(name) and @revision > old @revision }
+  claim @differs_only_at_vocabulary(old self, name)
+  claim if fails { identical(self, old self) }
+
+  if @vocabularies.swap_remove(name) is none { fail Rejection.no_such_vocabulary }
   @revision += 1
 }

@@ -32,6 +32,9 @@ pub type Vocabulary {
 pub Vocabulary is store.Row
 pub Vocabulary is Equal
 
+// A tenant's vocabularies. Each request copies their rulebook, and these are shared by the copies.
+pub type Vocabularies = Map<Name, Frozen<Vocabulary>>
+
 pub type Invalid =
   | no_terms
   | bad_term(term: Text, message: error.Sentence)
