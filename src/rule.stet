@@ -4,6 +4,7 @@ import server/store
 import ./pattern { Pattern }
 import ./placeholders
 import ./template { Template }
+import ./vocabulary
 import ./words { Word }
 
 pub type Source = Text where it.size <= 255
@@ -52,5 +53,5 @@ pub fn Rule.apply(self, label: [Word]) -> Text? {
 
   claim if result is some(identifier) { template.is_identifier(identifier, @depth()) }
 
-  @template.build(try @pattern.captures(label))
+  @template.build((try @pattern.captures(label)).map(word => vocabulary.Term(word)))
 }

@@ -1,9 +1,10 @@
-// A template builds an identifier from the words that a pattern captured, as in
+// A template builds an identifier from the words and terms that a pattern captured, as in
 // `site/ahu{unit}/supply_air/temp`. All that could spoil an identifier is refused as the template
 // is read, so building one can't fail.
 import server/store
 import ./placeholders { Mistake, braced }
-import ./words { Segment, Word }
+import ./vocabulary { Term, depth_of }
+import ./words { Segment }
 
 type Part = literal(Segment) | captured(Size)
 
@@ -38,7 +39,8 @@ spec fn filled_part(part: Part, fillings: [[u8]]) -> [u8] {
 pub fn parse(source: Str, names: [Text]) -> Template {
   claim if succeeds { result.capture_count == names.size }
 
-  // Putting each placeholder back gives the source, so `build` puts each word where it was named.
+  // Putting each placeholder back gives the source, so `build` puts each capture where it was
+  // named.
   claim if succeeds {
     result.filled_with(names.map(name => braced(name))) == source
   }
@@ -70,8 +72,33 @@ fn parse_segment(source: Str, names: [Text]) -> List<Part> {
   parts
 }
 
-// How many segments each of its identifiers has.
+// How many segments it builds from single words.
 pub fn Template.depth(self) -> Size { @segments.size }
+
+// How many segments it builds, if the pattern's placeholder number i captures `depths[i]` of them.
+// Each slash in a capture adds one.
+pub spec fn Template.depth_with(self, depths: [Size]) -> Int {
+  @segments.sum(parts => 1 + parts.sum(part => slashes_in(part, depths)))
+}
+
+spec fn slashes_in(part: Part, depths: [Size]) -> Int {
+  if part is :captured(index) and depths.get(index) is some(depth) { depth - 1 } else { 0 }
+}
+
+pub fn Template.count_segments(self, depths: [Size]) -> Int {
+  require depths.size == @capture_count
+
+  claim result == @depth_with(depths)
+
+  var depth: Int = @segments.size
+  for parts in @segments {
+    for part in parts {
+      if part is :captured(index) { depth += depths[index] - 1 }
+    }
+  }
+
+  depth
+}
 
 // The shape that the spec demands of an identifier.
 pub spec fn is_identifier(text: [u8], max_depth: Int) -> Bool {
@@ -81,21 +108,22 @@ pub spec fn is_identifier(text: [u8], max_depth: Int) -> Bool {
   }
 }
 
-pub fn Template.build(self, captures: [Word]) -> Text {
+pub fn Template.build(self, captures: [Term]) -> Text {
   require captures.size == @capture_count
 
   claim result == @filled_with(captures)
-  claim is_identifier(result, @depth())
-  claim result.parts('/').size == @depth()
+  spec depth = @depth_with(captures.map(depth_of))
+  claim is_identifier(result, depth)
+  claim result.parts('/').size == depth
 
   @segments.map(parts => build_segment(parts, captures)).join("/")
 }
 
-fn build_segment(parts: [Part], captures: [Word]) -> Text {
+fn build_segment(parts: [Part], captures: [Term]) -> Text {
   require is_buildable(parts, captures.size)
 
   claim result == filled_segment(parts, captures)
-  claim words.is_segment(result)
+  claim every segment in result.parts('/') { words.is_segment(segment) }
 
   var segment = ""
   for part in parts {

@@ -11,6 +11,18 @@ test "a template's depth is its number of segments" {
   expect parse(`site/ahu{unit}/supply_air/temp`, names).depth() == 4
 }
 
+test "a term keeps its slashes, and each adds a segment wherever it's named" {
+  (source, identifier, depth) = each(
+    (`site/{point}`, "site/a/b/c", 4),
+    (`{point}/{point}`, "a/b/c/a/b/c", 6),
+    (`{point}_{point}`, "a/b/c_a/b/c", 5),
+    (`x{unit}{point}y`, "xd/ea/b/cy", 4),
+    ("x", "x", 1),
+  )
+  expect parse(source, names).build(["d/e", "a/b/c"]) == identifier
+  expect parse(source, names).count_segments([2, 3]) == depth
+}
+
 test "a template with an empty segment is refused" {
   message = {
     _ = parse(each("", "/", "/a", "a/", "a//b"), names)
