@@ -209,6 +209,74 @@ test "of two vocabularies that are sent together and don't both fit, only one is
   })
 }
 
+// Returns a new tenant at revision 3, whose one rule uses two vocabularies.
+fn set_up_vocabularies(name: Str) -> TestClient {
+  tenant = sign_up(name)
+  expect put_vocabulary(tenant, "equip", equip_terms).status() == 201
+  expect put_vocabulary(tenant, "point", point_terms).status() == 201
+  pattern = `{e:@equip} {n:number} {p:@point} *`
+  expect put_rule(tenant, "main", 10, pattern, `site/{e}{n}/{p}`).status() == 201
+  tenant
+}
+
+// Returns the label's identifier, or the reason why it has none.
+fn answer_for(client: TestClient, label: Str) -> Text {
+  reply = submit(client, [Text(label)])
+  reply.text_at(
+    if reply.contains(`"reason"`) { "results.0.reason" } else { "results.0.identifier" }
+  )
+}
+
+test "one rule maps every spelling of the equipment and of the point" {
+  with_server(() => {
+    ann = set_up_vocabularies("ann")
+    for label in ["AHU3 SAT", "ahu-03 supply air temp", "Air Handler 3 SupAirT.PV"] {
+      expect answer_for(ann, label) == "site/ahu3/supply_air/temp"
+    }
+
+    expect answer_for(ann, "AHU3 SAT-SP") == "site/ahu3/supply_air/temp/setpoint"
+    expect answer_for(ann, "VAV7 CO2") == "site/vav7/zone/co2"
+    for label in ["AHU3 supply air", "AHU3 SATX"] { expect answer_for(ann, label) == "no_match" }
+    expect revision_of(ann) == 3
+  })
+}
+
+test "a rule has to fit the depth with the deepest term in each place" {
+  with_server(() => {
+    ann = set_up_vocabularies("ann")
+    expect ann.put("/settings", `{"depth":4}`).status() == 409
+    expect ann.put("/settings", `{"depth":5}`).status() == 200
+
+    deeper = put_vocabulary(ann, "point", point_terms.replace("}", `,"a/b/c/d":["deep"]}`))
+    expect deeper.status() == 409 and deeper.text_at("error") == "too_deep"
+    expect deeper.text_at("message")
+      == "the rule main could build 6 segments, which doesn't fit a depth of 5"
+    expect put_rule(ann, "twice", 0, `{p:@point}`, `{p}/{p}`).status() == 409
+    expect revision_of(ann) == 4 and answer_for(ann, "AHU3 deep") == "no_match"
+
+    expect put_rule(ann, "twice", 0, `{p:@point}`, `{p}_{p}`).status() == 201
+    expect put_vocabulary(ann, "deep", `{"a/b/c/d/e/f/g/h/i":["deep"]}`).status() == 201
+    expect put_rule(ann, "shallow", 0, `{d:@deep}`, "x").status() == 201
+    expect answer_for(ann, "deep") == "x"
+  })
+}
+
+test "a rule can't use a missing vocabulary, and one that's in use can't be deleted" {
+  with_server(() => {
+    ann = set_up_vocabularies("ann")
+    missing = put_rule(ann, "other", 0, `{p:@missing}`, "x")
+    expect missing.status() == 409 and missing.text_at("error") == "missing_vocabulary"
+    in_use = ann.delete("/vocabularies/point")
+    expect in_use.status() == 409 and in_use.text_at("error") == "vocabulary_in_use"
+    expect in_use.text_at("message") == "the rule main uses this vocabulary"
+    expect revision_of(ann) == 3
+
+    expect ann.delete("/rules/main").status() == 204
+    expect ann.delete("/vocabularies/point").status() == 204
+    expect ann.delete("/vocabularies/point").status() == 404
+  })
+}
+
 test "a batch gets an identifier or a reason for each label, in order" {
   with_server(() => {
     ann = sign_up("ann")

@@ -16,15 +16,19 @@ pub Outcome is Json
 
 // The rule matches the label, and no rule that outranks it does.
 spec fn is_best(book: Rulebook, rule: Rule, label: [Word]) -> Bool {
-  rule.apply(label) is not none and every _, other in book.rules {
-    if other.apply(label) is not none { other.definition.rank <= rule.definition.rank }
+  rule.apply(book.vocabularies, label) is not none and every _, other in book.rules {
+    if other.apply(book.vocabularies, label) is not none {
+      other.definition.rank <= rule.definition.rank
+    }
   }
 }
 
 // There's a best rule, and every best rule builds this identifier.
 spec fn is_agreed(book: Rulebook, label: [Word], identifier: [u8]) -> Bool {
   (any _, rule in book.rules { is_best(book, rule, label) }) and every _, rule in book.rules {
-    if is_best(book, rule, label) { rule.apply(label) is some(built) and built == identifier }
+    if is_best(book, rule, label) {
+      rule.apply(book.vocabularies, label) is some(built) and built == identifier
+    }
   }
 }
 
@@ -47,7 +51,7 @@ pub fn map_label(book: Rulebook, text: Str) -> Outcome {
     every other_name, other in book.rules {
       if is_best(book, rule, label)
           and is_best(book, other, label)
-          and rule.apply(label) != other.apply(label) {
+          and rule.apply(book.vocabularies, label) != other.apply(book.vocabularies, label) {
         result is :conflict(names) and names.has(name) and names.has(other_name)
       }
     }
@@ -56,9 +60,11 @@ pub fn map_label(book: Rulebook, text: Str) -> Outcome {
   // A best rule that no other best rule disagrees with always gets its way.
   claim every _, rule in book.rules {
     if is_best(book, rule, label) and every _, other in book.rules {
-      if is_best(book, other, label) { other.apply(label) == rule.apply(label) }
+      if is_best(book, other, label) {
+        other.apply(book.vocabularies, label) == rule.apply(book.vocabularies, label)
+      }
     } {
-      result is :mapped(identifier, _) and rule.apply(label) == some(identifier)
+      result is :mapped(identifier, _) and rule.apply(book.vocabularies, label) == some(identifier)
     }
   }
 
@@ -69,7 +75,8 @@ pub fn map_label(book: Rulebook, text: Str) -> Outcome {
 
   claim if result is :mapped(_, names) | :conflict(names) { names_best_rules(book, label, names) }
 
-  claim (result is :no_match) == every _, rule in book.rules { rule.apply(label) is none }
+  claim (result is :no_match)
+    == every _, rule in book.rules { rule.apply(book.vocabularies, label) is none }
   claim if result is :mapped(identifier, _) { template.is_identifier(identifier, book.depth) }
   claim result is not :too_long
   claim never panics
@@ -88,7 +95,7 @@ fn best_matches(book: Rulebook, label: [Word]) -> List<Match> {
   claim every each in result {
     book.rules.get(each.name) is some(rule)
       and is_best(book, rule, label)
-      and rule.apply(label) == some(each.identifier)
+      and rule.apply(book.vocabularies, label) == some(each.identifier)
   }
 
   claim every name, rule in book.rules {
@@ -98,7 +105,8 @@ fn best_matches(book: Rulebook, label: [Word]) -> List<Match> {
   }
 
   claim result.all_distinct(each => each.name)
-  claim result.is_empty() == every _, rule in book.rules { rule.apply(label) is none }
+  claim result.is_empty()
+    == every _, rule in book.rules { rule.apply(book.vocabularies, label) is none }
 
   var best = List<Match>()
   for name, rule in book.rules {
@@ -106,13 +114,13 @@ fn best_matches(book: Rulebook, label: [Word]) -> List<Match> {
       each.rank == best[0].rank
         and book.rules.get(each.name) is some(seen)
         and seen.rank() == each.rank
-        and seen.apply(label) == some(each.identifier)
+        and seen.apply(book.vocabularies, label) == some(each.identifier)
     }
 
     invariant best.all_distinct(each => each.name)
       and every each in best { not _rest.has(each.name) }
     invariant every seen_name, seen in book.rules {
-      if not _rest.has(seen_name) and seen.apply(label) is not none {
+      if not _rest.has(seen_name) and seen.apply(book.vocabularies, label) is not none {
         not best.is_empty()
           and seen.rank() <= best[0].rank
           and (seen.rank() < best[0].rank or any each in best { each.name == seen_name })
@@ -120,7 +128,7 @@ fn best_matches(book: Rulebook, label: [Word]) -> List<Match> {
     }
 
     if best.first() is some(leader) and rule.rank() < leader.rank { continue }
-    identifier = rule.apply(label) else continue
+    identifier = rule.apply(book.vocabularies, label) else continue
     if best.first() is some(leader) and rule.rank() > leader.rank { best.clear() }
     best.push(Match { name, rank: rule.rank(), identifier })
   }
@@ -132,11 +140,11 @@ fn best_matches(book: Rulebook, label: [Word]) -> List<Match> {
 pub proof fn same_rules_same_outcome(one: Rulebook, another: Rulebook, text: Str) {
   spec label = words.split(text)
 
-  require one.rules == another.rules
+  require one.rules == another.rules, identical(one.vocabularies, another.vocabularies)
 
   // This only rules out an identifier that's too large for any memory.
-  require every _, rule in one.rules { rule.apply(label) returns _ }
-  require every _, rule in another.rules { rule.apply(label) returns _ }
+  require every _, rule in one.rules { rule.apply(one.vocabularies, label) returns _ }
+  require every _, rule in another.rules { rule.apply(another.vocabularies, label) returns _ }
 
   claim if map_label(one, text) returns outcome and map_label(another, text) returns other {
     outcome == other
@@ -157,12 +165,12 @@ pub proof fn same_rules_same_outcome(one: Rulebook, another: Rulebook, text: Str
 }
 
 proof fn same_rules_same_best(one: Rulebook, another: Rulebook, label: [Word]) {
-  require one.rules == another.rules
-  require every _, rule in one.rules { rule.apply(label) returns _ }
+  require one.rules == another.rules, identical(one.vocabularies, another.vocabularies)
+  require every _, rule in one.rules { rule.apply(one.vocabularies, label) returns _ }
 
   claim every name, rule in one.rules {
     another.rules.get(name) is some(twin)
-      and twin.apply(label) == rule.apply(label)
+      and twin.apply(another.vocabularies, label) == rule.apply(one.vocabularies, label)
       and is_best(another, twin, label) == is_best(one, rule, label)
   }
 
@@ -177,9 +185,9 @@ proof fn same_rules_are_named(
   names: [Text],
   others: [Text],
 ) {
-  require one.rules == another.rules
-  require every _, rule in one.rules { rule.apply(label) returns _ }
-  require every _, rule in another.rules { rule.apply(label) returns _ }
+  require one.rules == another.rules, identical(one.vocabularies, another.vocabularies)
+  require every _, rule in one.rules { rule.apply(one.vocabularies, label) returns _ }
+  require every _, rule in another.rules { rule.apply(another.vocabularies, label) returns _ }
   require names_best_rules(one, label, names), names_best_rules(another, label, others)
 
   claim every name in names { others.has(name) }
@@ -191,9 +199,9 @@ proof fn same_rules_are_named(
 }
 
 proof fn same_rules_agree(one: Rulebook, another: Rulebook, label: [Word], identifier: [u8]) {
-  require one.rules == another.rules
-  require every _, rule in one.rules { rule.apply(label) returns _ }
-  require every _, rule in another.rules { rule.apply(label) returns _ }
+  require one.rules == another.rules, identical(one.vocabularies, another.vocabularies)
+  require every _, rule in one.rules { rule.apply(one.vocabularies, label) returns _ }
+  require every _, rule in another.rules { rule.apply(another.vocabularies, label) returns _ }
 
   claim if is_agreed(one, label, identifier) { is_agreed(another, label, identifier) }
 

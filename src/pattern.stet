@@ -1,14 +1,15 @@
-// A pattern says which labels a rule matches, as in `ahu {unit:number} sat *`. It's compared with
-// the whole label, a word at a time.
-part proofs/pattern
+// A pattern says which labels a rule matches, as in `ahu {unit:number} {p:@point} *`. It's compared
+// with the whole label, a word at a time.
+part pattern_search, proofs/pattern
 
 import server/store
 import ./placeholders { Mistake }
+import ./vocabulary { Term, Vocabularies }
 import ./words { Word }
 
 type Part = literal(Word) | capture(Capture) | star
 data Capture { name: Text, kind: Kind }
-type Kind = number | letters | either
+type Kind = number | letters | either | spelling(vocabulary.Name)
 
 pub type Pattern { parts: List<Part> }
 pub Pattern is Equal
@@ -63,7 +64,13 @@ fn parse_capture(inside: Str) -> Capture {
     none => :either
     some("number") => :number
     some("letters") => :letters
-    some(_) => fail Mistake { message: "has a placeholder whose kind isn't number or letters" }
+    some(other) if other.strip_prefix("@") is some(used) => :spelling(
+      vocabulary.Name.of(used)
+        else fail Mistake { message: "must name each vocabulary with 1 to 64 of a-z, 0-9 and _" }
+    )
+    some(_) => fail Mistake {
+      message: "has a placeholder whose kind isn't number, letters or @ and a vocabulary",
+    }
   }
 
   Capture { name, kind }
@@ -71,7 +78,7 @@ fn parse_capture(inside: Str) -> Capture {
 
 pub fn Pattern.capture_count(self) -> Size { @parts.count(part => part is :capture(_)) }
 
-// The placeholders' names, in the order in which `captures` returns their words.
+// The placeholders' names, in the order in which `captures` returns what they took.
 pub fn Pattern.names(self) -> List<Text> {
   claim result.size == @capture_count()
   claim every index, part in @parts {
@@ -83,6 +90,32 @@ pub fn Pattern.names(self) -> List<Text> {
   @parts.filter_map(part => if part is :capture(capture) { some(copy capture.name) } else { none })
 }
 
+pub fn Pattern.uses(self, name: Str) -> Bool {
+  @parts.any(part => part is :capture(capture) and capture.kind is :spelling(used) and used == name)
+}
+
+// Whether every vocabulary that it uses is among these.
+pub fn Pattern.is_covered_by(self, vocabularies: Vocabularies) -> Bool {
+  @parts.all(part => {
+    part is not :capture(capture) or capture.kind is not :spelling(used) or vocabularies.has(used)
+  })
+}
+
+// The most segments that each placeholder can capture.
+pub fn Pattern.depths(self, vocabularies: Vocabularies) -> List<Size> {
+  claim result.size == @capture_count()
+
+  @parts.filter_map(part => if part is :capture(capture) {
+    some(capture.kind.depth(vocabularies))
+  } else {
+    none
+  })
+}
+
+fn Kind.depth(self, vocabularies: Vocabularies) -> Size {
+  if self is :spelling(name) and vocabularies.get(name) is some(used) { used.depth } else { 1 }
+}
+
 table Kind.accepts(self, is_number: Bool) -> Bool {
   :number  | true  => true
   :letters | false => true
@@ -90,10 +123,16 @@ table Kind.accepts(self, is_number: Bool) -> Bool {
   _        | _     => false
 }
 
-// What it means to match, written the slow way: the words that the parts from `part` on capture
-// from the words from `word` on, or none if they don't match.
-pub spec fn Pattern.match_from(self, label: [Word], part: Int, word: Int) -> List<Word>? {
-  decreases @parts.size - part + label.size - word
+// What it means to match, written the slow way: the words and terms that the parts from `part` on
+// capture from the words from `word` on, or none if they don't match.
+pub spec fn Pattern.match_from(
+  self,
+  vocabularies: Vocabularies,
+  label: [Word],
+  part: Int,
+  word: Int,
+) -> List<Term>? {
+  decreases (@parts.size - part, 1, label.size - word)
 
   if not (0 <= part <= @parts.size and 0 <= word <= label.size) { return none }
   if part == @parts.size {
@@ -102,13 +141,39 @@ pub spec fn Pattern.match_from(self, label: [Word], part: Int, word: Int) -> Lis
 
   // A * takes no more words if the rest can match without, and otherwise it takes one more.
   if @parts[part] is :star {
-    if @match_from(label, part + 1, word) is some(found) { return found }
-    return if word < label.size { @match_from(label, part, word + 1) } else { none }
+    if @match_from(vocabularies, label, part + 1, word) is some(found) { return found }
+    return if word < label.size { @match_from(vocabularies, label, part, word + 1) } else { none }
+  }
+
+  if @parts[part] is :capture(capture) and capture.kind is :spelling(name) {
+    return @match_spelling(vocabularies, label, part, name, word, label.size)
   }
 
   if word == label.size or not fits(@parts[part], label[word]) { return none }
-  rest = try @match_from(label, part + 1, word + 1)
-  if @parts[part] is :capture(_) { [label[word]] + rest } else { rest }
+  rest = try @match_from(vocabularies, label, part + 1, word + 1)
+  if @parts[part] is :capture(_) { [Term(label[word])] + rest } else { rest }
+}
+
+// A vocabulary takes the words up to `end` if they're a spelling and the rest can match, and
+// otherwise it tries one fewer.
+spec fn Pattern.match_spelling(
+  self,
+  vocabularies: Vocabularies,
+  label: [Word],
+  part: Int,
+  name: [u8],
+  word: Int,
+  end: Int,
+) -> List<Term>? {
+  decreases (@parts.size - part, 0, end)
+
+  if not (0 <= part < @parts.size and 0 <= word < end <= label.size) { return none }
+  if vocabularies.get(name)?.term_for(label[word..end]) is some(term)
+      and @match_from(vocabularies, label, part + 1, end) is some(rest) {
+    return [term] + rest
+  }
+
+  @match_spelling(vocabularies, label, part, name, word, end - 1)
 }
 
 spec fn fits(part: Part, word: Word) -> Bool {
@@ -118,6 +183,7 @@ spec fn fits(part: Part, word: Word) -> Bool {
       :number => '0' <= word[0] <= '9'
       :letters => not ('0' <= word[0] <= '9')
       :either => true
+      :spelling(_) => false
     }
     :star => true
   }
@@ -126,10 +192,11 @@ spec fn fits(part: Part, word: Word) -> Bool {
 // Where a match has got to, and how many words it has captured on the way.
 data Progress { part: Size = 0, word: Size = 0, captured: Size = 0 }
 
-// Returns the word for each placeholder, or none if the label doesn't match. If it can match in
-// several ways, each * takes as few words as it can, starting with the first.
-pub fn Pattern.captures(self, label: [Word]) -> List<Word>? {
-  claim result == @match_from(label, 0, 0)
+// Returns the word or term for each placeholder, or none if the label doesn't match. If it can
+// match in several ways, the parts are settled from the left. Each * takes as few words as it can,
+// and each vocabulary as many.
+pub fn Pattern.captures(self, vocabularies: Vocabularies, label: [Word]) -> List<Term>? {
+  claim result == @match_from(vocabularies, label, 0, 0)
   claim if result is some(found) { found.size == @capture_count() }
   claim terminates
 
@@ -145,12 +212,12 @@ pub fn Pattern.captures(self, label: [Word]) -> List<Word>? {
       @is_reachable(star, label) and star.captured <= at.captured and star.word <= at.word
     }
 
-    invariant @has_lost_no_match(label, at, after_star, positions)
+    invariant @has_lost_no_match(vocabularies, label, at, after_star, positions)
     decreases (label.size - (after_star?.word else 0), @parts.size - at.part)
 
-    proof later_match_advances(self, label, at.part, at.word + 1)
-    proof star_matches_later(self, label, at.part, at.word + 1)
-    proof star_matches_later(self, label, at.part, at.word)
+    proof later_match_advances(self, vocabularies, label, at.part, at.word + 1)
+    proof star_matches_later(self, vocabularies, label, at.part, at.word + 1)
+    proof star_matches_later(self, vocabularies, label, at.part, at.word)
     word = label[at.word]
     match @parts.get(at.part) {
       some(:star) => {
@@ -160,13 +227,15 @@ pub fn Pattern.captures(self, label: [Word]) -> List<Word>? {
       some(:literal(literal)) if literal == word => {
         at = Progress { ..at, part: at.part + 1, word: at.word + 1 }
       }
+      // Spellings differ in length, so with those, lengthening an earlier * can help after all.
+      some(:capture(capture)) if capture.kind is :spelling(_) => return @search(vocabularies, label)
       some(:capture(capture)) if capture.kind.accepts(words.is_number(word)) => {
         positions.push(at.word)
         at = Progress { part: at.part + 1, word: at.word + 1, captured: at.captured + 1 }
       }
       else => {
         at = try after_star
-        proof star_matches_later(self, label, at.part - 1, at.word + 2)
+        proof star_matches_later(self, vocabularies, label, at.part - 1, at.word + 2)
         at.word += 1
         after_star = at
         positions.truncate(at.captured)
@@ -174,7 +243,7 @@ pub fn Pattern.captures(self, label: [Word]) -> List<Word>? {
     }
   }
 
-  proof only_stars_match_nothing(self, label, at.part)
+  proof only_stars_match_nothing(self, vocabularies, label, at.part)
   if not @parts[at.part..].all(part => part is :star) { return none }
-  positions.map(position => copy label[position])
+  positions.map(position => Term(label[position]))
 }

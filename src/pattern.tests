@@ -1,6 +1,26 @@
-// Returns the captured words with spaces between them, or none if the label doesn't match.
+import ./vocabulary { Vocabulary }
+
+// The vocabulary `v`. Its spellings overlap, and "b 1" ends inside "a b 1 a", which starts earlier.
+const spellings: [(Str, Str)] = [
+  ("a", "one"),
+  ("a a", "two"),
+  ("a b", "two"),
+  ("a b 1 a", "x/four"),
+  ("b 1", "x/y/z"),
+]
+
+fn just_v() -> Vocabularies {
+  var terms = vocabulary.Terms()
+  for (spelling, term) in spellings { terms.get_or_insert(term, []).push(spelling) }
+
+  var vocabularies = Vocabularies()
+  vocabularies["v"] = Frozen.of(Vocabulary(terms))
+  vocabularies
+}
+
+// Returns the captures with spaces between them, or none if the label doesn't match.
 fn captured(source: Str, label: Str) -> Text? {
-  (try parse(source).captures(words.split(label))).join(" ")
+  (try parse(source).captures(just_v(), words.split(label))).join(" ")
 }
 
 test "a pattern's text is split into words as a label is" {
@@ -30,6 +50,32 @@ test "many stars don't make a match slow" {
   expect captured("* a ".repeat(60) + "b", "a ".repeat(127)) is none
 }
 
+test "a vocabulary takes the longest spelling that lets the rest match" {
+  expect captured(`{x:@v} *`, "A-B 01 a") == "x/four"
+  expect captured(`{x:@v} {n:number} *`, "a b 1 a") == "two 1"
+  expect captured(`{x:@v} {y:@v}`, "a a a") == "two one"
+  expect captured(`{x:@v} {y:@v}`, "a a") == "one one"
+  expect captured(`{x:@v}`, each("", "b", "a b 1", "aa")) is none
+}
+
+test "a * before a vocabulary is settled first" {
+  expect captured(`* {x:@v} *`, "c a c a a") == "one"
+  expect captured(`* {x:@v}`, "c a c a a") == "two"
+}
+
+test "many vocabularies don't make a match slow" {
+  source = List.filled_by(30, index => "\{{index}:@v}").join("")
+  expect captured(source + each(" b", `{n:number}`), "a ".repeat(126) + "b") is none
+  expect captured(source + "* b", "a ".repeat(45) + "b")
+    == "two ".repeat(15) + "one ".repeat(14) + "one"
+}
+
+test "a vocabulary's name has to be well formed" {
+  expect parse(
+    each(`{a:@}`, `{a:@V}`, `{a:@v w}`, `{a:v}`, `{@v}`, "\{a:@{"v".repeat(65)}}")
+  ) fails Mistake { .. }
+}
+
 test "a pattern that can't be read is refused" {
   source = each("", " - ", `ahu {unit`, `ahu }`, `{}`, `{Unit}`, `{a{b}}`, `{a:text}`, `{a} {a}`)
   expect parse(source) fails Mistake { .. }
@@ -41,6 +87,19 @@ fn model_captures(parts: [Text], label: [Text]) -> List<Text>? {
   if part == "*" {
     for skipped in 0..=label.size {
       if model_captures(parts[1..], label[skipped..]) is some(found) { return found }
+    }
+
+    return none
+  }
+
+  if part.ends_with(":@v}") {
+    for taken in reverse 0..=label.size {
+      for (spelling, term) in spellings {
+        if label[..taken].join(" ") == spelling
+            and model_captures(parts[1..], label[taken..]) is some(rest) {
+          return [Text(term)] + rest
+        }
+      }
     }
 
     return none
@@ -69,13 +128,14 @@ fn all_lists(choices: [Text], max_size: Int) -> List<List<Text>> {
 
 test "every small pattern and label agree with the model" {
   set_time_limit(120s)
+  vocabularies = just_v()
   labels = all_lists(["a", "b", "1"], 5)
-  for shape in all_lists(["*", "a", "1", `{#}`, `{#:number}`, `{#:letters}`], 4) {
+  for shape in all_lists(["*", "a", "1", `{#}`, `{#:number}`, `{#:letters}`, `{#:@v}`], 4) {
     if shape.is_empty() { continue }
     parts = List.filled_by(shape.size, index => shape[index].replace("#", "p{index}"))
     pattern = parse(parts.join(" "))
     for label in labels {
-      found = pattern.captures(label.map(word => Word(word)))
+      found = pattern.captures(vocabularies, label.map(word => Word(word)))
       expect found.map(each => each.join(" "))
         == model_captures(parts, label).map(each => each.join(" "))
     }

@@ -4,7 +4,7 @@ import server/store
 import ./pattern { Pattern }
 import ./placeholders
 import ./template { Template }
-import ./vocabulary
+import ./vocabulary { Vocabularies }
 import ./words { Word }
 
 pub type Source = Text where it.size <= 255
@@ -39,19 +39,34 @@ pub fn Rule.new(definition: Definition) -> Rule {
   Rule { definition, pattern: matcher, template: builder }
 }
 
-// How many segments each of its identifiers has.
-pub fn Rule.depth(self) -> Size { @template.depth() }
+pub fn Rule.uses(self, name: Str) -> Bool { @pattern.uses(name) }
+
+// Whether every vocabulary that it uses is among these.
+pub fn Rule.is_covered_by(self, vocabularies: Vocabularies) -> Bool {
+  @pattern.is_covered_by(vocabularies)
+}
+
+// The most segments that its identifiers can have, with the deepest term in each place.
+pub spec fn Rule.depth(self, vocabularies: Vocabularies) -> Int {
+  @template.depth_with(@pattern.depths(vocabularies))
+}
+
+pub fn Rule.count_segments(self, vocabularies: Vocabularies) -> Int {
+  claim result == @depth(vocabularies)
+
+  @template.count_segments(@pattern.depths(vocabularies))
+}
 
 pub fn Rule.rank(self) -> Int { @definition.rank }
 
 // Returns the identifier that this rule builds for a label, or none if it doesn't match.
-pub fn Rule.apply(self, label: [Word]) -> Text? {
-  claim match @pattern.match_from(label, 0, 0) {
+pub fn Rule.apply(self, vocabularies: Vocabularies, label: [Word]) -> Text? {
+  claim match @pattern.match_from(vocabularies, label, 0, 0) {
     some(found) => result is some(identifier) and identifier == @template.filled_with(found)
     none => result is none
   }
 
-  claim if result is some(identifier) { template.is_identifier(identifier, @depth()) }
+  claim if result is some(identifier) { template.is_identifier(identifier, @depth(vocabularies)) }
 
-  @template.build((try @pattern.captures(label)).map(word => vocabulary.Term(word)))
+  @template.build(try @pattern.captures(vocabularies, label))
 }

@@ -23,6 +23,6 @@ test "a well-formed template is accepted, and each name gets its own word" (
 
   rule = Rule(Definition { rank: 0, pattern: `{zone} * ahu {unit:number} {point}`, template })
   expected = template.replace(`{zone}`, "east").replace(`{unit}`, "3").replace(`{point}`, "sat")
-  expect rule.apply(words.split("East wing 2 AHU-03 SAT")) == some(expected)
-  expect rule.depth() == 1 + min(segments.size, 6)
+  expect rule.apply(Map(), words.split("East wing 2 AHU-03 SAT")) == some(expected)
+  expect rule.count_segments(Map()) == 1 + min(segments.size, 6)
 }

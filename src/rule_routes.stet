@@ -81,11 +81,25 @@ pub fn edit_rulebook(
   })
 }
 
+// The vocabularies' routes send an error's sentence, which names the rule that's in the way.
 fn error_for(rejection: Rejection) -> error.Error {
   match rejection {
-    :too_deep(rule_depth, depth) => error.conflict(
-      "a template with {rule_depth} segments doesn't fit a depth of {depth}",
-      code: "too_deep",
+    :too_deep(rule, rule_depth, depth) => error.with_sentence(
+      error.conflict(
+        "a template with {rule_depth} segments doesn't fit a depth of {depth}",
+        code: "too_deep",
+      ),
+      `the rule {rule} could build {count} segments, which doesn't fit a depth of {depth}`,
+      [("rule", Text(rule)), ("count", "{rule_depth}"), ("depth", "{depth}")],
+    )
+    :missing_vocabulary => error.with_field(
+      error.conflict("names a vocabulary that doesn't exist", code: "missing_vocabulary"),
+      "pattern",
+    )
+    :vocabulary_in_use(rule) => error.with_sentence(
+      error.conflict("a rule uses this vocabulary", code: "vocabulary_in_use"),
+      `the rule {rule} uses this vocabulary`,
+      [("rule", Text(rule))],
     )
     :too_many_rules =>
       error.conflict("a tenant may have {rulebook.max_rules} rules", code: "too_many_rules")

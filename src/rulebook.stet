@@ -22,7 +22,8 @@ pub type Rulebook {
   // Every edit raises this, so one tenant never has two different rulebooks with the same revision.
   pub readonly revision: Int = 0,
 }
-  claim every _, rule in @rules { rule.depth() <= @depth }
+  claim every _, rule in @rules { rule.is_covered_by(@vocabularies) }
+  claim every _, rule in @rules { rule.depth(@vocabularies) <= @depth }
   claim every method { @revision > old @revision or identical(self, old self) }
 
 pub Rulebook is store.Row
@@ -30,7 +31,9 @@ pub Rulebook is Equal
 
 // Why an edit was turned down.
 pub type Rejection =
-  | too_deep(rule_depth: Size, depth: Depth)
+  | too_deep(rule: RuleName, rule_depth: Int, depth: Depth)
+  | missing_vocabulary
+  | vocabulary_in_use(rule: RuleName)
   | too_many_rules
   | too_many_vocabularies
   | too_many_spellings
@@ -44,17 +47,20 @@ pub fn Rulebook.new() -> Rulebook {
   Rulebook {}
 }
 
+fn check_depth(name: RuleName, rule: Rule, vocabularies: Vocabularies, depth: Depth) {
+  rule_depth = rule.count_segments(vocabularies)
+  if rule_depth > depth {
+    fail Rejection.too_deep(rule: name, rule_depth: rule_depth, depth: depth)
+  }
+}
+
 pub fn Rulebook.set_depth(edit self, depth: Depth) {
-  claim succeeds == every _, rule in old @rules { rule.depth() <= depth }
+  claim succeeds == every _, rule in old @rules { rule.depth(@vocabularies) <= depth }
   claim if succeeds { @depth == depth and @revision > old @revision }
   claim identical(@rules, old @rules) and identical(@vocabularies, old @vocabularies)
   claim if fails { identical(self, old self) }
 
-  for _, rule in @rules {
-    if rule.depth() > depth {
-      fail Rejection.too_deep(rule_depth: rule.depth(), depth: depth)
-    }
-  }
+  for name, rule in @rules { check_depth(name, rule, @vocabularies, depth) }
 
   @depth = depth
   @revision += 1
@@ -72,15 +78,14 @@ pub spec fn Rulebook.differs_only_at(self, before: Rulebook, name: [u8]) -> Bool
 // Adds the rule, or replaces the one that has this name.
 pub fn Rulebook.put(edit self, name: RuleName, take rule: Rule) {
   spec has_room = (old @rules).size < 1_000 or (old @rules).has(name)
-  claim succeeds == (has_room and rule.depth() <= @depth)
+  claim succeeds
+    == (has_room and rule.is_covered_by(@vocabularies) and rule.depth(@vocabularies) <= @depth)
   claim if succeeds { @rules.get(name) == some(rule) and @revision > old @revision }
   claim @differs_only_at(old self, name)
   claim if fails { identical(self, old self) }
 
-  if rule.depth() > @depth {
-    fail Rejection.too_deep(rule_depth: rule.depth(), depth: @depth)
-  }
-
+  if not rule.is_covered_by(@vocabularies) { fail Rejection.missing_vocabulary }
+  check_depth(name, rule, @vocabularies, @depth)
   if @rules.size >= max_rules and not @rules.has(name) { fail Rejection.too_many_rules }
 
   @rules[name] = rule
@@ -120,6 +125,8 @@ pub fn Rulebook.put_vocabulary(edit self, name: vocabulary.Name, take new: Froze
     fail Rejection.too_many_spellings
   }
 
+  for rule_name, rule in @rules { check_depth(rule_name, rule, vocabularies, @depth) }
+
   @vocabularies = vocabularies
   @revision += 1
 }
@@ -128,6 +135,10 @@ pub fn Rulebook.remove_vocabulary(edit self, name: vocabulary.Name) {
   claim if succeeds { not @vocabularies.has(name) and @revision > old @revision }
   claim @differs_only_at_vocabulary(old self, name)
   claim if fails { identical(self, old self) }
+
+  for rule_name, rule in @rules {
+    if rule.uses(name) { fail Rejection.vocabulary_in_use(rule: rule_name) }
+  }
 
   if @vocabularies.swap_remove(name) is none { fail Rejection.no_such_vocabulary }
   @revision += 1

@@ -6,7 +6,11 @@ test "a rule may be as deep as the depth, and no deeper" {
   var book = Rulebook()
   book.set_depth(2)
   book.put("two", rule_for("a/b"))
-  expect book.put("three", rule_for("a/b/c")) fails :too_deep(rule_depth: 3, depth: 2)
+  expect book.put("three", rule_for("a/b/c")) fails :too_deep(
+    rule: "three",
+    rule_depth: 3,
+    depth: 2,
+  )
   expect book.rules.keys() == ["two"]
 }
 
@@ -14,7 +18,7 @@ test "the depth can't go below that of a rule" {
   var book = Rulebook()
   book.put("three", rule_for("a/b/c"))
   book.set_depth(3)
-  expect book.set_depth(2) fails :too_deep(rule_depth: 3, depth: 2)
+  expect book.set_depth(2) fails :too_deep(rule: "three", rule_depth: 3, depth: 2)
   book.remove("three")
   book.set_depth(2)
 }

@@ -72,9 +72,6 @@ fn parse_segment(source: Str, names: [Text]) -> List<Part> {
   parts
 }
 
-// How many segments it builds from single words.
-pub fn Template.depth(self) -> Size { @segments.size }
-
 // How many segments it builds, if the pattern's placeholder number i captures `depths[i]` of them.
 // Each slash in a capture adds one.
 pub spec fn Template.depth_with(self, depths: [Size]) -> Int {

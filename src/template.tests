@@ -7,8 +7,8 @@ test "a template puts each captured word where it's named" {
 }
 
 test "a template's depth is its number of segments" {
-  expect parse("site", names).depth() == 1
-  expect parse(`site/ahu{unit}/supply_air/temp`, names).depth() == 4
+  expect parse("site", names).count_segments([1, 1]) == 1
+  expect parse(`site/ahu{unit}/supply_air/temp`, names).count_segments([1, 1]) == 4
 }
 
 test "a term keeps its slashes, and each adds a segment wherever it's named" {

@@ -44,8 +44,13 @@ pub type Invalid =
 // phrase. It takes far less memory than a list of them.
 fn phrase_of(spelling: [Word]) -> Text {
   var phrase = ""
-  for word in spelling { phrase.add("{word} ") }
+  for word in spelling { add_word(edit phrase, word) }
   phrase
+}
+
+fn add_word(edit phrase: Text, word: Word) {
+  phrase.add(word)
+  phrase.push(' ')
 }
 
 // Fails with an Invalid.
@@ -103,4 +108,16 @@ fn parse_spelling(term: Str, source: Str) -> List<Word> {
 pub fn Vocabulary.term_for(self, spelling: [Word]) -> Term? {
   if spelling.size > try @longest.get(try spelling.first()) { return none }
   @meanings.get(phrase_of(spelling))
+}
+
+// Returns where each spelling that begins at the label's word `start` ends, nearest first.
+pub fn Vocabulary.spelling_ends(self, label: [Word], start: Size) -> List<Size> {
+  longest = @longest.get(label.get(start) else return []) else return []
+  var phrase = "", ends = List<Size>()
+  for index, word in label[start..].first_items(longest) {
+    add_word(edit phrase, word)
+    if @meanings.has(phrase) { ends.push(start + index + 1) }
+  }
+
+  ends
 }

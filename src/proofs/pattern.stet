@@ -9,82 +9,118 @@ spec fn Pattern.is_reachable(self, at: Progress, label: [Word]) -> Bool {
 }
 
 // The parts from `part` on match the words from `word` on, or from some later one.
-spec fn Pattern.matches_later(self, label: [Word], part: Int, word: Int) -> Bool {
+spec fn Pattern.matches_later(
+  self,
+  vocabularies: Vocabularies,
+  label: [Word],
+  part: Int,
+  word: Int,
+) -> Bool {
   decreases label.size + 1 - word
 
   word <= label.size
-    and (@match_from(label, part, word) is not none or @matches_later(label, part, word + 1))
+    and (@match_from(vocabularies, label, part, word) is not none
+      or @matches_later(vocabularies, label, part, word + 1))
 }
 
-spec fn words_at(label: [Word], positions: [Size]) -> List<Word> {
-  positions.map(position => label.get(position) else "_")
+spec fn words_at(label: [Word], positions: [Size]) -> List<Term> {
+  positions.map(position => Term(label.get(position) else "_"))
 }
 
 // The match that has the words at these positions, and goes on from `part` and `word`.
 spec fn Pattern.completed(
   self,
+  vocabularies: Vocabularies,
   label: [Word],
   positions: [Size],
   part: Int,
   word: Int,
-) -> List<Word>? {
-  rest = try @match_from(label, part, word)
+) -> List<Term>? {
+  rest = try @match_from(vocabularies, label, part, word)
   words_at(label, positions) + rest
 }
 
 // The match that's left to try if the latest * is given another word.
 spec fn Pattern.retried(
   self,
+  vocabularies: Vocabularies,
   label: [Word],
   positions: [Size],
   after_star: Progress?,
-) -> List<Word>? {
+) -> List<Term>? {
   star = try after_star
-  @completed(label, positions.first_items(star.captured), star.part - 1, star.word + 1)
+  @completed(
+    vocabularies,
+    label,
+    positions.first_items(star.captured),
+    star.part - 1,
+    star.word + 1,
+  )
 }
 
 // The answer is the match that's being tried, or else the one that's left to try. That one can only
 // succeed where the parts from here on match at a later word, so it's safe to drop at the next *.
 spec fn Pattern.has_lost_no_match(
   self,
+  vocabularies: Vocabularies,
   label: [Word],
   at: Progress,
   after_star: Progress?,
   positions: [Size],
 ) -> Bool {
-  retried = @retried(label, positions, after_star)
+  retried = @retried(vocabularies, label, positions, after_star)
   (every position in positions { position < label.size })
     and (after_star is not some(star)
       or (0 < star.part <= @parts.size and @parts[star.part - 1] is :star))
-    and (retried is none or @matches_later(label, at.part, at.word + 1))
-    and @match_from(label, 0, 0) == (@completed(label, positions, at.part, at.word) else retried)
+    and (retried is none or @matches_later(vocabularies, label, at.part, at.word + 1))
+    and @match_from(vocabularies, label, 0, 0)
+      == (@completed(vocabularies, label, positions, at.part, at.word) else retried)
 }
 
-// A match that starts later is still later after one more part, unless a * takes up the gap.
-proof fn later_match_advances(pattern: Pattern, label: [Word], part: Int, word: Int) {
+// A match that starts later is still later after a part that takes one word, unless a * takes up
+// the gap.
+proof fn later_match_advances(
+  pattern: Pattern,
+  vocabularies: Vocabularies,
+  label: [Word],
+  part: Int,
+  word: Int,
+) {
   require 0 <= part, 0 <= word
 
-  claim if pattern.matches_later(label, part, word) and part < pattern.parts.size {
+  claim if pattern.matches_later(vocabularies, label, part, word) and part < pattern.parts.size {
     if pattern.parts[part] is :star {
-      pattern.match_from(label, part, word) is not none
+      pattern.match_from(vocabularies, label, part, word) is not none
     } else {
-      pattern.matches_later(label, part + 1, word + 1)
+      (pattern.parts[part] is :capture(capture) and capture.kind is :spelling(_))
+        or pattern.matches_later(vocabularies, label, part + 1, word + 1)
     }
   }
 }
 
-proof fn star_matches_later(pattern: Pattern, label: [Word], part: Int, word: Int) {
+proof fn star_matches_later(
+  pattern: Pattern,
+  vocabularies: Vocabularies,
+  label: [Word],
+  part: Int,
+  word: Int,
+) {
   require 0 <= part, 0 <= word
 
   claim if part < pattern.parts.size and pattern.parts[part] is :star {
-    (pattern.match_from(label, part, word) is not none)
-      == pattern.matches_later(label, part + 1, word)
+    (pattern.match_from(vocabularies, label, part, word) is not none)
+      == pattern.matches_later(vocabularies, label, part + 1, word)
   }
 }
 
-proof fn only_stars_match_nothing(pattern: Pattern, label: [Word], part: Int) {
+proof fn only_stars_match_nothing(
+  pattern: Pattern,
+  vocabularies: Vocabularies,
+  label: [Word],
+  part: Int,
+) {
   require 0 <= part <= pattern.parts.size
 
-  claim pattern.match_from(label, part, label.size)
-    == if pattern.parts[part..].all(each => each is :star) { some(List<Word>()) } else { none }
+  claim pattern.match_from(vocabularies, label, part, label.size)
+    == if pattern.parts[part..].all(each => each is :star) { some(List<Term>()) } else { none }
 }
