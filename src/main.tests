@@ -277,6 +277,141 @@ test "a rule can't use a missing vocabulary, and one that's in use can't be dele
   })
 }
 
+test "a label that could match in several ways is settled from left to right" {
+  with_server(() => {
+    ann = set_up_vocabularies("ann")
+    _ = put_vocabulary(ann, "v", `{"one":["a"],"two":["a a"]}`)
+    _ = put_rule(ann, "setpoint", 2, `{p:@point} sp {n:number}`, `sp{n}/{p}`)
+    _ = put_rule(ann, "pair", 1, `{x:@v} {y:@v}`, `{x}/{y}`)
+    _ = put_rule(ann, "first", 0, `* {x:@v} *`, `{x}`)
+    expect ["SAT SP 3", "a a a", "a a", "b a a", "b a b a a"].map(label => answer_for(ann, label))
+      == ["sp3/supply_air/temp", "two/one", "one/one", "two", "one"]
+  })
+}
+
+test "replacing a vocabulary applies at once to batches, the list and the download" {
+  with_server(() => {
+    ann = set_up_vocabularies("ann")
+    _ = put_rule(ann, "plain", 10, `ahu {n:number} sat`, `site/ahu{n}/supply_air/temp`)
+    before = submit(ann, ["AHU3 SAT", "VAV7 SAT"])
+    expect before.json_at("results.0")
+      == `{"label":"AHU3 SAT","identifier":"site/ahu3/supply_air/temp","rules":["main","plain"]}`
+    expect before.text_at("results.1.identifier") == "site/vav7/supply_air/temp"
+
+    moved = point_terms.replace(`"SAT",`, "").replace("}", `,"discharge_air/temp":["SAT"]}`)
+    expect put_vocabulary(ann, "point", moved).status() == 200
+    results = [
+      `{"label":"AHU3 SAT","reason":"conflict","rules":["main","plain"]}`,
+      `{"label":"VAV7 SAT","identifier":"site/vav7/discharge_air/temp","rules":["main"]}`,
+    ]
+
+    for _ in 0..2 {
+      (after, listed) = (submit(ann, ["AHU3 SAT", "VAV7 SAT"]), ann.get("/labels"))
+      expect after.int_at("revision") == 5 and listed.int_at("revision") == 5
+      for index, result in results {
+        expect after.json_at("results.{index}") == result
+        expect listed.json_at("labels.{index}").starts_with(result.trim_suffix("}"))
+      }
+
+      expect ann.get("/mapping.csv?exact=true").body
+        == "label,identifier\r\nVAV7 SAT,site/vav7/discharge_air/temp\r\n"
+
+      power_loss()
+      start([])
+    }
+  })
+}
+
+test "vocabularies are closed to gateways and other tenants, and end with the account" {
+  with_server(() => {
+    (ann, bo) = (set_up_vocabularies("ann"), sign_up("bo"))
+    (gateway, _) = add_gateway(ann, "roof")
+    expect gateway.get("/vocabularies").status() == 401
+    expect put_vocabulary(gateway, "point", equip_terms).status() == 401
+    expect gateway.delete("/vocabularies/point").status() == 401
+
+    expect bo.get("/vocabularies").body == `{"revision":0,"vocabularies":[]}`
+    expect put_rule(bo, "main", 0, `{p:@point}`, `{p}`).status() == 409
+    expect put_vocabulary(bo, "point", `{"other":["SAT"]}`).status() == 201
+    expect answer_for(gateway, "AHU3 SAT") == "site/ahu3/supply_air/temp"
+
+    expect ann.delete("/me").status() == 204
+    expect sign_up("ann").get("/vocabularies").body == `{"revision":0,"vocabularies":[]}`
+    expect becomes_true(1m, () => stored_rows("rulebooks").size == 1)
+  })
+}
+
+// One term with this many different spellings.
+fn numbered(prefix: Str, count: Int) -> Text {
+  json.object().put("x", List.filled_by(count, index => "{prefix} {index}")).finish()
+}
+
+test "a label with countless near matches is answered, and a replaced vocabulary makes room" {
+  with_server(() => {
+    ann = set_up_vocabularies("ann")
+    _ = put_vocabulary(ann, "v", `{"x":["a","a a","a a a"]}`)
+    placeholders = "abcdefghijklmnopqrst".char_list().map(name => "\{{name}:@v}")
+    expect put_rule(ann, "many", 0, placeholders.join(" ") + " z", "x").status() == 201
+    reply =
+      submit(ann, ["AHU3 SAT", "a ".repeat(99) + "a", "a ".repeat(61) + "z", "a ".repeat(60) + "z"])
+    expect reply.text_at("results.0.identifier") == "site/ahu3/supply_air/temp"
+    for index in [1, 2] { expect reply.text_at("results.{index}.reason") == "no_match" }
+    expect reply.text_at("results.3.identifier") == "x"
+
+    expect put_vocabulary(ann, "large", numbered("p", 9_990)).status() == 409
+    expect put_vocabulary(ann, "large", numbered("p", 9_989)).status() == 201
+    expect put_vocabulary(ann, "large", numbered("q", 9_989)).status() == 200
+  })
+}
+
+test "of a rule and an edit that would break it, which are sent together, only one is saved" {
+  with_server(() => {
+    ann = sign_up("ann")
+    _ = put_vocabulary(ann, "v", `{"a":["a"]}`)
+    deletes = each(true, false)
+    (rule, edited) = simulate(
+      only: [],
+      () => tasks.all(
+        () => put_rule(ann, "twice", 1, `{x:@v}`, `{x}/{x}`),
+        () => if deletes {
+          ann.delete("/vocabularies/v")
+        } else {
+          put_vocabulary(ann, "v", `{"a/b/c/d/e":["a"]}`)
+        },
+      ),
+    )
+    expect (rule.status(), edited.status()) is (201, 409) | (409, 200 | 204)
+    expect answer_for(ann, "a") == if rule.status() == 201 { "a/a" } else { "no_match" }
+  })
+}
+
+test "whatever fails while batches race an edit of a vocabulary, each uses its revision's terms" {
+  with_server(() => {
+    ann = sign_up("ann")
+    _ = put_rule(ann, "all", 1, "*", "revision1")
+    _ = put_vocabulary(ann, "v", `{"revision3":["a"]}`)
+    _ = put_rule(ann, "all", 1, `{x:@v}`, `{x}`)
+    expect answer_for(ann, "a") == "revision3"
+    (edited, batches) = simulate(
+      () => tasks.all(
+        () => put_vocabulary(ann, "v", `{"revision4":["a"]}`),
+        () => tasks.map_index(3, _ => submit(ann, ["a"])),
+      )
+    )
+
+    for reply in batches {
+      if reply.end is :status(200) {
+        expect reply.text_at("results.0.identifier") == "revision{reply.int_at("revision")}"
+      }
+    }
+
+    if edited.end is :status(200) { expect revision_of(ann) == 4 }
+    expect answer_for(ann, "a") == "revision{revision_of(ann)}"
+    expect put_vocabulary(ann, "v", `{"last":["a"]}`).status() == 200
+    expect answer_for(ann, "a") == "last"
+  })
+}
+
 test "a batch gets an identifier or a reason for each label, in order" {
   with_server(() => {
     ann = sign_up("ann")
@@ -1217,7 +1352,11 @@ fn set_up_customer(name: Str) -> Customer {
   (owner, spare) = (as_user(name).with_login(changed), log_in(name))
   expect put_rule(owner, "{name}_sat", 1, "{name} sat", "{name}/sat").status() == 201
   terms = json.object().put("{name}/temp", ["{name} temp"]).finish()
-  expect put_vocabulary(owner, "{name}_point", terms).status() == 201
+  for vocabulary in ["{name}_point", "{name}_unused"] {
+    expect put_vocabulary(owner, vocabulary, terms).status() == 201
+  }
+
+  expect put_rule(owner, "{name}_any", 0, "\{p:@{name}_point}", `{p}`).status() == 201
   (gateway, _) = add_gateway(owner, "{name}_gateway")
   (retired, retired_id) = add_gateway(owner, "{name}_retired")
   expect submit(gateway, ["{name} sat", "{name} oat"]).status() == 200

@@ -1,4 +1,5 @@
 import ./rule { Definition }
+import ./vocabulary { Terms, Vocabulary }
 
 // Each rule is its name, rank, pattern and template.
 fn book_of(rules: [(Str, Int, Str, Str)]) -> Rulebook {
@@ -84,5 +85,31 @@ test "the order in which rules were written makes no difference" (choices: List<
   for (name, rule) in rules.reversed() { backward.put(name, rule) }
   for label in ["sat", "ahu sat", "oat 1", ""] {
     expect map_label(forward, label) == map_label(backward, label)
+  }
+}
+
+// Returns none if the vocabulary is refused. Each entry is a term and one of its spellings.
+fn book_with_spellings(entries: [(Text, Text)]) -> Rulebook? {
+  var terms = Terms(), book = Rulebook()
+  for (term, spelling) in entries { terms.get_or_insert(term, []).push(spelling) }
+  book.put_vocabulary("v", Frozen.of(Vocabulary(terms) catch _ { return none }))
+  book.put("pair", Rule(Definition { rank: 0, pattern: `* {x:@v} {y:@v} *`, template: `{x}/{y}` }))
+  book
+}
+
+type Entries = List<(Few, Few, Few)> where it.size <= 5
+
+test "the order of terms and spellings makes no difference" (choices: Entries) {
+  entries = choices.map(((term, first, rest)) => {
+    (Text(["p", "q", "p/q"][term]), "{["a", "A", "b"][first]} {["", "a", "b a"][rest]}")
+  })
+
+  (forward, backward) = (book_with_spellings(entries), book_with_spellings(entries.reversed()))
+  expect (forward is none) == (backward is none)
+  if forward is some(one) and backward is some(another) {
+    for code in 0..32 {
+      label = List.filled_by(5, bit => Text(["a", "b"][(code >> bit) % 2])).join(" ")
+      expect map_label(one, label) == map_label(another, label)
+    }
   }
 }
