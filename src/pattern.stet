@@ -1,10 +1,10 @@
 // A pattern says which labels a rule matches, as in `ahu {unit:number} {p:@point} *`. It's compared
 // with the whole label, a word at a time.
-part pattern_search, proofs/pattern
+part pattern_search, proofs/pattern, proofs/pattern_search
 
 import server/store
 import ./placeholders { Mistake }
-import ./vocabulary { Term, Vocabularies }
+import ./vocabulary { Term, Vocabularies, are_within }
 import ./words { Word }
 
 type Part = literal(Word) | capture(Capture) | star
@@ -102,8 +102,26 @@ pub fn Pattern.is_covered_by(self, vocabularies: Vocabularies) -> Bool {
 }
 
 // The most segments that each placeholder can capture.
-pub fn Pattern.depths(self, vocabularies: Vocabularies) -> List<Size> {
+pub spec fn Pattern.max_depths(self, vocabularies: Vocabularies) -> [Size] {
   claim result.size == @capture_count()
+
+  depths_in(@parts, vocabularies)
+}
+
+spec fn depths_in(parts: [Part], vocabularies: Vocabularies) -> [Size] {
+  parts.filter(part => part is :capture(_)).map(part => max_depth_of(part, vocabularies))
+}
+
+spec fn max_depth_of(part: Part, vocabularies: Vocabularies) -> Size {
+  if part is :capture(capture) and capture.kind is :spelling(name) {
+    vocabularies.get(name)?.depth else 1
+  } else {
+    1
+  }
+}
+
+pub fn Pattern.depths(self, vocabularies: Vocabularies) -> List<Size> {
+  claim result == @max_depths(vocabularies)
 
   @parts.filter_map(part => if part is :capture(capture) {
     some(capture.kind.depth(vocabularies))
@@ -161,14 +179,14 @@ spec fn Pattern.match_spelling(
   vocabularies: Vocabularies,
   label: [Word],
   part: Int,
-  name: [u8],
+  name: vocabulary.Name,
   word: Int,
   end: Int,
 ) -> List<Term>? {
   decreases (@parts.size - part, 0, end)
 
   if not (0 <= part < @parts.size and 0 <= word < end <= label.size) { return none }
-  if vocabularies.get(name)?.term_for(label[word..end]) is some(term)
+  if vocabularies.get(name)?.meaning(label[word..end]) is some(term)
       and @match_from(vocabularies, label, part + 1, end) is some(rest) {
     return [term] + rest
   }
@@ -198,8 +216,10 @@ data Progress { part: Size = 0, word: Size = 0, captured: Size = 0 }
 pub fn Pattern.captures(self, vocabularies: Vocabularies, label: [Word]) -> List<Term>? {
   claim result == @match_from(vocabularies, label, 0, 0)
   claim if result is some(found) { found.size == @capture_count() }
+  claim if result is some(found) { are_within(found, @max_depths(vocabularies)) }
   claim terminates
 
+  proof rest_fits(self, vocabularies, label, 0, 0)
   var at = Progress {}, positions = List<Size>()
 
   // Only the latest * is ever given another word. Lengthening an earlier one can't help, so this

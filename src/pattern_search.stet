@@ -7,16 +7,28 @@ part of pattern
 type Row = List<Size?>
 
 fn Pattern.search(self, vocabularies: Vocabularies, label: [Word]) -> List<Term>? {
+  claim result == @match_from(vocabularies, label, 0, 0)
+
   // Most of a tenant's rules don't match a label, and this rules out many of those cheaply.
+  proof literals_are_needed(self, vocabularies, label, 0, 0)
   if @parts.any(part => part is :literal(word) and not label.has(word)) { return none }
 
   rows = try @fill_rows(vocabularies, label)
+  if rows[0][0] is none { return none }
+
   var found = List<Term>(), start: Size = 0
   for index, part in @parts {
-    end = try rows[index][start]
+    invariant start <= label.size
+    invariant @match_from(vocabularies, label, index, start) is some(rest)
+      and @match_from(vocabularies, label, 0, 0) is some(whole)
+      and whole == found + rest
+
+    prove @is_cell(vocabularies, label, index, start, rows[index][start])
+    end = rows[index][start] else panic("the part before ends where this one can begin")
     if part is :capture(capture) {
       found.push(match capture.kind {
-        :spelling(name) => try vocabularies.get(name)?.term_for(label[start..end])
+        :spelling(name) => vocabularies.get(name)?.term_for(label[start..end])
+          else panic("a vocabulary ends at the end of a spelling")
         :number | :letters | :either => Term(label[start])
       })
     }
@@ -30,6 +42,12 @@ fn Pattern.search(self, vocabularies: Vocabularies, label: [Word]) -> List<Term>
 // Returns a row for each part and one for the pattern's end, or none if a part can't begin
 // anywhere.
 fn Pattern.fill_rows(self, vocabularies: Vocabularies, label: [Word]) -> List<Row>? {
+  claim match result {
+    some(rows) => rows.size == @parts.size + 1
+      and every index, row in rows { @is_row(vocabularies, label, index, row) }
+    none => @match_from(vocabularies, label, 0, 0) is none
+  }
+
   var rows = List.filled(@parts.size + 1, List<Size?>())
   rows[@parts.size] = List.filled_by(label.size + 1, start => if start == label.size {
     some(Size(start))
@@ -38,42 +56,85 @@ fn Pattern.fill_rows(self, vocabularies: Vocabularies, label: [Word]) -> List<Ro
   })
 
   for index in reverse 0..@parts.size {
-    row = row_for(@parts[index], vocabularies, label, rows[index + 1])
-    if row.all(end => end is none) { return none }
+    invariant rows.size == @parts.size + 1
+    invariant every later in index..=@parts.size {
+      @is_row(vocabularies, label, later, rows[later])
+    }
+
+    row = @row_for(vocabularies, label, index, rows[index + 1])
+    if row.all(end => end is none) {
+      proof every_part_is_needed(self, vocabularies, label, 0, 0, index)
+      return none
+    }
+
     rows[index] = row
   }
 
   rows
 }
 
-// `next` is the row of the part that follows.
-fn row_for(part: Part, vocabularies: Vocabularies, label: [Word], next: [Size?]) -> Row {
-  List.filled_by(label.size + 1, start => end_of(part, vocabularies, label, start, next))
-}
-
-fn end_of(
-  part: Part,
+// `next` is the row of the part that follows this one.
+fn Pattern.row_for(
+  self,
   vocabularies: Vocabularies,
   label: [Word],
+  index: Size,
+  next: [Size?],
+) -> Row {
+  proved require index < @parts.size and @is_row(vocabularies, label, index + 1, next)
+  claim @is_row(vocabularies, label, index, result)
+
+  List.filled_by(label.size + 1, start => @cell_for(vocabularies, label, index, start, next))
+}
+
+fn Pattern.cell_for(
+  self,
+  vocabularies: Vocabularies,
+  label: [Word],
+  index: Size,
   start: Size,
   next: [Size?],
 ) -> Size? {
-  if part is :star {
-    return start + try next[start..].find_where(cell => cell is not none)
-  }
+  proved require index < @parts.size and start <= label.size
+  proved require @is_row(vocabularies, label, index + 1, next)
+  claim @is_cell(vocabularies, label, index, start, result)
 
-  if part is :capture(capture) and capture.kind is :spelling(name) {
-    ends = (try vocabularies.get(name)).spelling_ends(label, start)
-    return ends.last_where(end => next[end] is not none)
+  proof row_shows_matches(self, vocabularies, label, index + 1, next)
+  match @parts[index] {
+    :star => {
+      skipped = next[start..].find_where(cell => cell is not none)
+      proof star_skips(
+        self,
+        vocabularies,
+        label,
+        index,
+        start,
+        start + (skipped else next.size - start),
+      )
+      start + try skipped
+    }
+    :capture(capture) if capture.kind is :spelling(name) => {
+      ends = vocabularies.get(name)?.spelling_ends(label, start) else []
+      longest = ends.last_where(end => next[end] is not none)
+      proof spelling_skips(
+        self,
+        vocabularies,
+        label,
+        index,
+        name,
+        start,
+        longest else start,
+        label.size,
+      )
+      longest
+    }
+    :capture(capture) => {
+      is_match = capture.kind.accepts(words.is_number(try label.get(start)))
+      if is_match and next[start + 1] is not none { start + 1 } else { none }
+    }
+    :literal(literal) => {
+      is_match = literal == try label.get(start)
+      if is_match and next[start + 1] is not none { start + 1 } else { none }
+    }
   }
-
-  word = try label.get(start)
-  if next[start + 1] is none { return none }
-  is_match = match part {
-    :literal(literal) => literal == word
-    :capture(capture) => capture.kind.accepts(words.is_number(word))
-    :star => true
-  }
-
-  if is_match { start + 1 } else { none }
 }

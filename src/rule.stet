@@ -68,5 +68,7 @@ pub fn Rule.apply(self, vocabularies: Vocabularies, label: [Word]) -> Text? {
 
   claim if result is some(identifier) { template.is_identifier(identifier, @depth(vocabularies)) }
 
-  @template.build(try @pattern.captures(vocabularies, label))
+  captures = try @pattern.captures(vocabularies, label)
+  proof template.stays_within(@template, captures, @pattern.max_depths(vocabularies))
+  @template.build(captures)
 }

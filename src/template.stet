@@ -1,9 +1,11 @@
 // A template builds an identifier from the words and terms that a pattern captured, as in
 // `site/ahu{unit}/supply_air/temp`. All that could spoil an identifier is refused as the template
 // is read, so building one can't fail.
+part proofs/template
+
 import server/store
 import ./placeholders { Mistake, braced }
-import ./vocabulary { Term, depth_of }
+import ./vocabulary { Term, are_within, depth_of }
 import ./words { Segment }
 
 type Part = literal(Segment) | captured(Size)
@@ -75,7 +77,11 @@ fn parse_segment(source: Str, names: [Text]) -> List<Part> {
 // How many segments it builds, if the pattern's placeholder number i captures `depths[i]` of them.
 // Each slash in a capture adds one.
 pub spec fn Template.depth_with(self, depths: [Size]) -> Int {
-  @segments.sum(parts => 1 + parts.sum(part => slashes_in(part, depths)))
+  @segments.sum(parts => segment_depth(parts, depths))
+}
+
+spec fn segment_depth(parts: [Part], depths: [Size]) -> Int {
+  1 + parts.sum(part => slashes_in(part, depths))
 }
 
 spec fn slashes_in(part: Part, depths: [Size]) -> Int {
@@ -97,6 +103,17 @@ pub fn Template.count_segments(self, depths: [Size]) -> Int {
   depth
 }
 
+// Shallower captures never make a deeper identifier.
+pub proof fn stays_within(template: Template, captures: [Term], depths: [Size]) {
+  require are_within(captures, depths)
+
+  claim template.depth_with(captures.map(depth_of)) <= template.depth_with(depths)
+
+  prove every parts in template.segments {
+    segment_depth(parts, captures.map(depth_of)) <= segment_depth(parts, depths)
+  }
+}
+
 // The shape that the spec demands of an identifier.
 pub spec fn is_identifier(text: [u8], max_depth: Int) -> Bool {
   text.parts('/').size <= max_depth and every segment in text.parts('/') {
@@ -113,6 +130,7 @@ pub fn Template.build(self, captures: [Term]) -> Text {
   claim is_identifier(result, depth)
   claim result.parts('/').size == depth
 
+  proof filled_has_segments(self, captures)
   @segments.map(parts => build_segment(parts, captures)).join("/")
 }
 
@@ -120,7 +138,6 @@ fn build_segment(parts: [Part], captures: [Term]) -> Text {
   require is_buildable(parts, captures.size)
 
   claim result == filled_segment(parts, captures)
-  claim every segment in result.parts('/') { words.is_segment(segment) }
 
   var segment = ""
   for part in parts {

@@ -9,6 +9,11 @@ pub type Term = Text where it.split('/').all(words.is_segment)
 
 pub fn depth_of(term: Term) -> Size { term.bytes.count(byte => byte == '/') + 1 }
 
+// There's a term for each depth, and it's no deeper than that.
+pub spec fn are_within(terms: [Term], depths: [Size]) -> Bool {
+  terms.size == depths.size and every index, term in terms { depth_of(term) <= depths[index] }
+}
+
 pub type Name = Text where it.size <= 64 and words.is_segment(it)
 
 // Each term with its spellings, as their author wrote them.
@@ -42,15 +47,19 @@ pub type Invalid =
 
 // The words, each followed by a space. A word has no space, so only the same words give the same
 // phrase. It takes far less memory than a list of them.
+spec fn phrase(spelling: [Word]) -> [u8] { spelling.flat_map(word => word + [' ']) }
+
 fn phrase_of(spelling: [Word]) -> Text {
-  var phrase = ""
-  for word in spelling { add_word(edit phrase, word) }
-  phrase
+  claim result == phrase(spelling)
+
+  var text = ""
+  for word in spelling { add_word(edit text, word) }
+  text
 }
 
-fn add_word(edit phrase: Text, word: Word) {
-  phrase.add(word)
-  phrase.push(' ')
+fn add_word(edit text: Text, word: Word) {
+  text.add(word)
+  text.push(' ')
 }
 
 // Fails with an Invalid.
@@ -104,19 +113,49 @@ fn parse_spelling(term: Str, source: Str) -> List<Word> {
   spelling
 }
 
-// Returns the term that has a spelling with just these words.
+// The term that has a spelling with just these words, as the claims on `Vocabulary.new` show.
+pub spec fn Vocabulary.meaning(self, spelling: [Word]) -> Term? {
+  claim if result is some(term) { depth_of(term) <= @depth }
+
+  if spelling.is_empty() or spelling.size > (@longest.get(spelling[0]) else 0) { return none }
+  @meanings.get(phrase(spelling))
+}
+
 pub fn Vocabulary.term_for(self, spelling: [Word]) -> Term? {
+  claim result == @meaning(spelling)
+
   if spelling.size > try @longest.get(try spelling.first()) { return none }
   @meanings.get(phrase_of(spelling))
 }
 
 // Returns where each spelling that begins at the label's word `start` ends, nearest first.
 pub fn Vocabulary.spelling_ends(self, label: [Word], start: Size) -> List<Size> {
+  claim every end in result {
+    start < end <= label.size and @meaning(label[start..end]) is not none
+  }
+
+  claim every end in start + 1..=label.size {
+    if @meaning(label[start..end]) is not none { result.has(end) }
+  }
+
+  claim result.strictly_sorted((a, b) => a < b)
+
   longest = @longest.get(label.get(start) else return []) else return []
-  var phrase = "", ends = List<Size>()
+  var text = "", ends = List<Size>()
   for index, word in label[start..].first_items(longest) {
-    add_word(edit phrase, word)
-    if @meanings.has(phrase) { ends.push(start + index + 1) }
+    invariant text == phrase(label[start..start + index])
+    invariant every end in ends {
+      start < end <= start + index and @meaning(label[start..end]) is not none
+    }
+
+    invariant every end in start + 1..=start + index {
+      if @meaning(label[start..end]) is not none { ends.has(end) }
+    }
+
+    invariant ends.strictly_sorted((a, b) => a < b)
+
+    add_word(edit text, word)
+    if @meanings.has(text) { ends.push(start + index + 1) }
   }
 
   ends
