@@ -110,7 +110,12 @@ pub spec fn Rulebook.differs_only_at_vocabulary(self, before: Rulebook, name: [u
 }
 
 // Adds the vocabulary, or replaces the one that has this name.
-pub fn Rulebook.put_vocabulary(edit self, name: vocabulary.Name, take new: Frozen<Vocabulary>) {
+pub fn Rulebook.put_vocabulary(edit self, name: vocabulary.Name, new: Frozen<Vocabulary>) {
+  spec wanted = with_vocabulary(old @vocabularies, name, new)
+  claim succeeds
+    == (wanted.size <= 100
+      and wanted.values().sum(each => each.spelling_count) <= 10_000
+      and every _, rule in @rules { rule.depth(wanted) <= @depth })
   claim if succeeds {
     identical(@vocabularies.get(name), some(new)) and @revision > old @revision
   }
@@ -118,8 +123,7 @@ pub fn Rulebook.put_vocabulary(edit self, name: vocabulary.Name, take new: Froze
   claim @differs_only_at_vocabulary(old self, name)
   claim if fails { identical(self, old self) }
 
-  var vocabularies = copy @vocabularies
-  vocabularies[name] = new
+  vocabularies = with_vocabulary(@vocabularies, name, new)
   if vocabularies.size > max_vocabularies { fail Rejection.too_many_vocabularies }
   if vocabularies.values().sum(each => each.spelling_count) > max_spellings {
     fail Rejection.too_many_spellings
@@ -131,7 +135,19 @@ pub fn Rulebook.put_vocabulary(edit self, name: vocabulary.Name, take new: Froze
   @revision += 1
 }
 
+fn with_vocabulary(
+  take vocabularies: Vocabularies,
+  name: vocabulary.Name,
+  new: Frozen<Vocabulary>,
+) -> Vocabularies {
+  vocabularies[name] = new
+  vocabularies
+}
+
 pub fn Rulebook.remove_vocabulary(edit self, name: vocabulary.Name) {
+  claim succeeds
+    == ((old @vocabularies).has(name) and every _, rule in @rules { not rule.uses(name) })
+  claim if fails :vocabulary_in_use(named) { @rules.get(named) is some(rule) and rule.uses(name) }
   claim if succeeds { not @vocabularies.has(name) and @revision > old @revision }
   claim @differs_only_at_vocabulary(old self, name)
   claim if fails { identical(self, old self) }

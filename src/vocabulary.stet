@@ -1,5 +1,7 @@
 // A vocabulary lists the spellings of some terms, such as `SAT` and `supply air temp` for
 // `supply_air/temp`, so that one rule can match them all.
+part proofs/vocabulary
+
 import error
 import server/store
 import ./words { Word }
@@ -64,25 +66,103 @@ fn add_word(edit text: Text, word: Word) {
 
 // Fails with an Invalid.
 pub fn Vocabulary.new(terms: Terms) -> Vocabulary {
+  claim if succeeds { identical(result.terms, terms) }
+  claim if succeeds {
+    result.spelling_count == terms.values().sum(sources => sources.size)
+  }
+
+  // Each spelling means the term that it's listed under, so it can't be listed under two.
+  claim if succeeds {
+    every term, sources in terms {
+      every source in sources {
+        result.meaning(words.split(source)) is some(meant) and meant == term
+      }
+    }
+  }
+
+  // No other words mean anything.
+  claim if succeeds {
+    every spelling: List<Word> {
+      if result.meaning(spelling) is some(term) {
+        terms.get(term) is some(sources)
+          and any source in sources { words.split(source) == spelling }
+      }
+    }
+  }
+
+  // Its depth is that of a term, and not just a limit.
+  claim if succeeds {
+    any term, _ in terms { result.depth == term.bytes.count(byte => byte == '/') + 1 }
+  }
+
   if terms.is_empty() { fail Invalid.no_terms }
 
   var meanings = Map<Text, Term>(), longest = Map<Word, Size>()
   var spelling_count: Size = 0, depth: Size = 0
-  for text, spellings in terms {
-    term = parse_term(text, spellings)
-    depth = max(depth, depth_of(term))
-    spelling_count += spellings.size
-    for source in spellings {
-      spelling = parse_spelling(term, source)
-      if meanings.put(phrase_of(spelling), term) is some(other) and other != term {
-        fail Invalid.same_words(term: term, other: other)
+  for text, sources in terms {
+    invariant every done, listed in terms {
+      if not _rest.has(done) {
+        every source in listed { is_entered(meanings, longest, words.split(source), done) }
       }
-
-      longest[spelling[0]] = max(longest.get(spelling[0]) else 0, spelling.size)
     }
+
+    invariant every key, term in meanings {
+      depth_of(term) <= depth
+        and terms.get(term) is some(listed)
+        and any source in listed { phrase(words.split(source)) == key }
+    }
+
+    invariant if depth == 0 {
+      every term, _ in terms { _rest.has(term) }
+    } else {
+      any term, _ in terms { depth == term.bytes.count(byte => byte == '/') + 1 }
+    }
+
+    term = parse_term(text, sources)
+    enter_spellings(edit meanings, edit longest, term, sources)
+    depth = max(depth, depth_of(term))
+    spelling_count += sources.size
   }
 
   Vocabulary { terms, spelling_count, depth, meanings, longest }
+}
+
+fn enter_spellings(
+  edit meanings: Map<Text, Term>,
+  edit longest: Map<Word, Size>,
+  term: Term,
+  sources: [Text],
+) {
+  claim if succeeds {
+    every source in sources { is_entered(meanings, longest, words.split(source), term) }
+  }
+
+  claim if succeeds { keeps_entries(old meanings, old longest, meanings, longest) }
+  claim if succeeds {
+    every key, meant in meanings {
+      (old meanings).get(key) == some(meant)
+        or (meant == term and any source in sources { phrase(words.split(source)) == key })
+    }
+  }
+
+  for index, source in sources {
+    invariant every done in sources[..index] {
+      is_entered(meanings, longest, words.split(done), term)
+    }
+
+    invariant keeps_entries(old meanings, old longest, meanings, longest)
+    invariant every key, meant in meanings {
+      (old meanings).get(key) == some(meant)
+        or (meant == term and any done in sources { phrase(words.split(done)) == key })
+    }
+
+    spelling = parse_spelling(term, source)
+    if meanings.put(phrase_of(spelling), term) is some(other) and other != term {
+      fail Invalid.same_words(term: term, other: other)
+    }
+
+    longest[spelling[0]] = max(longest.get(spelling[0]) else 0, spelling.size)
+  }
 }
 
 fn parse_term(text: Str, spellings: [Text]) -> Term {
