@@ -1,8 +1,9 @@
 // Decides what a label maps to under a rulebook.
 import json { Json }
-import ./rule { Rule }
+import ./rule { Rule, same_meanings_same_identifier }
 import ./rulebook { Rulebook }
 import ./template
+import ./vocabulary { mean_the_same }
 import ./words { Word }
 
 // `rules` names every matching rule of the best rank, in alphabetical order.
@@ -136,11 +137,12 @@ fn best_matches(book: Rulebook, label: [Word]) -> List<Match> {
   best
 }
 
-// Rulebooks that have the same rules map a label alike, whatever their order, depth and revision.
+// Rulebooks that have the same rules, and whose vocabularies mean the same, map a label alike,
+// whatever their order, depth and revision.
 pub proof fn same_rules_same_outcome(one: Rulebook, another: Rulebook, text: Str) {
   spec label = words.split(text)
 
-  require one.rules == another.rules, identical(one.vocabularies, another.vocabularies)
+  require one.rules == another.rules, mean_the_same(one.vocabularies, another.vocabularies)
 
   // This only rules out an identifier that's too large for any memory.
   require every _, rule in one.rules { rule.apply(one.vocabularies, label) returns _ }
@@ -165,8 +167,9 @@ pub proof fn same_rules_same_outcome(one: Rulebook, another: Rulebook, text: Str
 }
 
 proof fn same_rules_same_best(one: Rulebook, another: Rulebook, label: [Word]) {
-  require one.rules == another.rules, identical(one.vocabularies, another.vocabularies)
+  require one.rules == another.rules, mean_the_same(one.vocabularies, another.vocabularies)
   require every _, rule in one.rules { rule.apply(one.vocabularies, label) returns _ }
+  require every _, rule in another.rules { rule.apply(another.vocabularies, label) returns _ }
 
   claim every name, rule in one.rules {
     another.rules.get(name) is some(twin)
@@ -176,6 +179,11 @@ proof fn same_rules_same_best(one: Rulebook, another: Rulebook, label: [Word]) {
 
   prove every name, rule in one.rules { another.rules.get(name) == some(rule) }
   prove every name, rule in another.rules { one.rules.get(name) == some(rule) }
+  prove every _, rule in one.rules {
+    rule.apply(one.vocabularies, label) == rule.apply(another.vocabularies, label)
+  } by {
+    same_meanings_same_identifier(rule, one.vocabularies, another.vocabularies, label)
+  }
 }
 
 proof fn same_rules_are_named(
@@ -185,7 +193,7 @@ proof fn same_rules_are_named(
   names: [Text],
   others: [Text],
 ) {
-  require one.rules == another.rules, identical(one.vocabularies, another.vocabularies)
+  require one.rules == another.rules, mean_the_same(one.vocabularies, another.vocabularies)
   require every _, rule in one.rules { rule.apply(one.vocabularies, label) returns _ }
   require every _, rule in another.rules { rule.apply(another.vocabularies, label) returns _ }
   require names_best_rules(one, label, names), names_best_rules(another, label, others)
@@ -199,7 +207,7 @@ proof fn same_rules_are_named(
 }
 
 proof fn same_rules_agree(one: Rulebook, another: Rulebook, label: [Word], identifier: [u8]) {
-  require one.rules == another.rules, identical(one.vocabularies, another.vocabularies)
+  require one.rules == another.rules, mean_the_same(one.vocabularies, another.vocabularies)
   require every _, rule in one.rules { rule.apply(one.vocabularies, label) returns _ }
   require every _, rule in another.rules { rule.apply(another.vocabularies, label) returns _ }
 

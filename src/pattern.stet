@@ -207,6 +207,33 @@ spec fn fits(part: Part, word: Word) -> Bool {
   }
 }
 
+// A match depends on nothing in the vocabularies but what words mean there.
+pub proof fn same_meanings_same_match(
+  pattern: Pattern,
+  one: Vocabularies,
+  another: Vocabularies,
+  label: [Word],
+  part: Int,
+  word: Int,
+) {
+  require vocabulary.mean_the_same(one, another), label.size <= Size.max_items()
+  decreases (pattern.parts.size - part, 1, label.size - word)
+
+  claim pattern.match_from(one, label, part, word) == pattern.match_from(another, label, part, word)
+
+  if 0 <= part < pattern.parts.size and 0 <= word <= label.size {
+    same_meanings_same_match(pattern, one, another, label, part + 1, word)
+    same_meanings_same_match(pattern, one, another, label, part + 1, word + 1)
+    if word < label.size {
+      same_meanings_same_match(pattern, one, another, label, part, word + 1)
+    }
+
+    if pattern.parts[part] is :capture(capture) and capture.kind is :spelling(name) {
+      same_meanings_same_spelling(pattern, one, another, label, part, name, word, label.size)
+    }
+  }
+}
+
 // Where a match has got to, and how many words it has captured on the way.
 data Progress { part: Size = 0, word: Size = 0, captured: Size = 0 }
 

@@ -72,3 +72,17 @@ pub fn Rule.apply(self, vocabularies: Vocabularies, label: [Word]) -> Text? {
   proof template.stays_within(@template, captures, @pattern.max_depths(vocabularies))
   @template.build(captures)
 }
+
+pub proof fn same_meanings_same_identifier(
+  rule: Rule,
+  one: Vocabularies,
+  another: Vocabularies,
+  label: [Word],
+) {
+  require vocabulary.mean_the_same(one, another)
+  require rule.apply(one, label) returns _, rule.apply(another, label) returns _
+
+  claim rule.apply(one, label) == rule.apply(another, label)
+
+  pattern.same_meanings_same_match(rule.pattern, one, another, label, 0, 0)
+}

@@ -240,3 +240,28 @@ pub fn Vocabulary.spelling_ends(self, label: [Word], start: Size) -> List<Size> 
 
   ends
 }
+
+// Under each name, the same words mean the same term.
+pub spec fn mean_the_same(one: Vocabularies, another: Vocabularies) -> Bool {
+  every name: Name {
+    every spelling: List<Word> {
+      one.get(name)?.meaning(spelling) == another.get(name)?.meaning(spelling)
+    }
+  }
+}
+
+// Each spelling of one is listed under the same term in the other, in any place.
+pub spec fn is_listed_in(one: Terms, another: Terms) -> Bool {
+  every term, sources in one {
+    another.get(term) is some(others) and every source in sources { others.has(source) }
+  }
+}
+
+// The order of terms and spellings, and any repeats, make no difference to what words mean.
+pub proof fn order_is_ignored(one: Terms, another: Terms, spelling: List<Word>) {
+  require is_listed_in(one, another), is_listed_in(another, one)
+
+  claim if Vocabulary(one) returns this and Vocabulary(another) returns that {
+    this.meaning(spelling) == that.meaning(spelling)
+  }
+}

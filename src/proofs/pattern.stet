@@ -124,3 +124,37 @@ proof fn only_stars_match_nothing(
   claim pattern.match_from(vocabularies, label, part, label.size)
     == if pattern.parts[part..].all(each => each is :star) { some(List<Term>()) } else { none }
 }
+
+proof fn same_meanings_same_spelling(
+  pattern: Pattern,
+  one: Vocabularies,
+  another: Vocabularies,
+  label: [Word],
+  part: Int,
+  name: vocabulary.Name,
+  word: Int,
+  end: Int,
+) {
+  require vocabulary.mean_the_same(one, another), label.size <= Size.max_items()
+  decreases (pattern.parts.size - part, 0, end)
+
+  claim pattern.match_spelling(one, label, part, name, word, end)
+    == pattern.match_spelling(another, label, part, name, word, end)
+
+  if 0 <= part < pattern.parts.size and 0 <= word < end <= label.size {
+    same_meaning(one, another, name, label[word..end])
+    same_meanings_same_match(pattern, one, another, label, part + 1, end)
+    same_meanings_same_spelling(pattern, one, another, label, part, name, word, end - 1)
+  }
+}
+
+proof fn same_meaning(
+  one: Vocabularies,
+  another: Vocabularies,
+  name: vocabulary.Name,
+  spelling: List<Word>,
+) {
+  require vocabulary.mean_the_same(one, another)
+
+  claim one.get(name)?.meaning(spelling) == another.get(name)?.meaning(spelling)
+}
