@@ -35,7 +35,9 @@ None.
 - What a batch keeps is saved whole or not at all. Over 1,000 labels or a malformed body gets 400, and a body of over 2,000,000 bytes gets 413.
 - Asking to forget a label of over 255 bytes gets 400, and forgets none of the others.
 - A batch is mapped under the rules as they were when it began. A repeat is mapped again under the current ones, even if it has the same idempotency key.
-- A batch gets 503 after 8 s, a page of labels gets 504 after 30 s, and a download after 60 s. It takes hundreds of rules that are far costlier than usual to reach those.
+- A batch gets 503 after 8 s, a page of labels gets 504 after 30 s, and a download after 60 s. It takes hundreds of rules that are far costlier than usual to reach those. With 100,000 labels, a few hundred rules that use vocabularies and have no plain words to tell them apart can reach the last two.
+- One rule with dozens of vocabularies, whose spellings of up to 128 words all overlap, can take 15 ms for a label. A full batch then gets 503, and with about 20 such rules, a batch of even one such label gets 500.
+- Each edit saves all of a tenant's rules and vocabularies again, and other tenants' writes wait for it. That takes about 10 ms with 10,000 ordinary spellings, and 0.2 s with the longest.
 - A download gets 507 if it needs over 512 MiB of memory, which takes identifiers of well over 1,000 bytes each.
 - Batches with huge replies, as from such identifiers or 1,000 tied rules, get 500 if together they'd use up the server's memory.
 - A tenant's keys may have 128 requests open at once, and so may their sessions. Any more get 429. So may a slow page of labels, if they're already waiting for several.
