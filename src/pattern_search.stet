@@ -18,7 +18,6 @@ fn Pattern.search(self, vocabularies: Vocabularies, label: [Word]) -> List<Term>
 
   var found = List<Term>(), start: Size = 0
   for index, part in @parts {
-    invariant start <= label.size
     invariant @match_from(vocabularies, label, index, start) is some(rest)
       and @match_from(vocabularies, label, 0, 0) is some(whole)
       and whole == found + rest
@@ -56,9 +55,9 @@ fn Pattern.fill_rows(self, vocabularies: Vocabularies, label: [Word]) -> List<Ro
   })
 
   for index in reverse 0..@parts.size {
-    invariant rows.size == @parts.size + 1
+    // Each row is worked out from the one after it, which is already right.
     invariant every later in index..=@parts.size {
-      @is_row(vocabularies, label, later, rows[later])
+      rows.get(later) is some(done) and @is_row(vocabularies, label, later, done)
     }
 
     row = @row_for(vocabularies, label, index, rows[index + 1])

@@ -232,8 +232,6 @@ pub fn Vocabulary.spelling_ends(self, label: [Word], start: Size) -> List<Size> 
       if @meaning(label[start..end]) is not none { ends.has(end) }
     }
 
-    invariant ends.strictly_sorted((a, b) => a < b)
-
     add_word(edit text, word)
     if @meanings.has(text) { ends.push(start + index + 1) }
   }

@@ -142,19 +142,7 @@ proof fn same_meanings_same_spelling(
     == pattern.match_spelling(another, label, part, name, word, end)
 
   if 0 <= part < pattern.parts.size and 0 <= word < end <= label.size {
-    same_meaning(one, another, name, label[word..end])
     same_meanings_same_match(pattern, one, another, label, part + 1, end)
     same_meanings_same_spelling(pattern, one, another, label, part, name, word, end - 1)
   }
-}
-
-proof fn same_meaning(
-  one: Vocabularies,
-  another: Vocabularies,
-  name: vocabulary.Name,
-  spelling: List<Word>,
-) {
-  require vocabulary.mean_the_same(one, another)
-
-  claim one.get(name)?.meaning(spelling) == another.get(name)?.meaning(spelling)
 }

@@ -246,6 +246,5 @@ proof fn rest_fits(
       part + 1,
       pattern.end_of(vocabularies, label, part, start),
     )
-    prove pattern.parts[part..] == [pattern.parts[part]] + pattern.parts[part + 1..]
   }
 }

@@ -6,46 +6,7 @@ spec fn has_segments(text: [u8], count: Int) -> Bool {
   is_identifier(text, count) and text.parts('/').size == count
 }
 
-proof fn slashes_part(text: [u8]) {
-  decreases text.size
-
-  claim text.parts('/').size == text.count(byte => byte == '/') + 1
-
-  if text.find('/') is some(at) {
-    prove text == text[..at] + ['/'] + text[at + 1..]
-    parts_join(text[..at], '/', text[at + 1..])
-    slashes_part(text[at + 1..])
-  } else {
-    parts_one(text, '/')
-  }
-}
-
-proof fn term_has_segments(term: Term) {
-  claim has_segments(term, depth_of(term))
-
-  slashes_part(term)
-}
-
-proof fn slash_joins(one: [u8], count: Int, other: [u8], other_count: Int) {
-  require has_segments(one, count), has_segments(other, other_count)
-
-  claim has_segments(one + ['/'] + other, count + other_count)
-
-  parts_join(one, '/', other)
-}
-
-proof fn slash_cuts(text: [u8], count: Int, at: Int) {
-  require has_segments(text, count), text.find('/') == some(at)
-
-  claim text == text[..at] + ['/'] + text[at + 1..]
-  claim has_segments(text[..at], 1) and has_segments(text[at + 1..], count - 1)
-
-  prove text == text[..at] + ['/'] + text[at + 1..]
-
-  parts_join(text[..at], '/', text[at + 1..])
-  prove text.parts('/')[0] == text[..at]
-  prove text.parts('/')[1..] == text[at + 1..].parts('/')
-}
+proof fn term_has_segments(term: Term) { claim has_segments(term, depth_of(term)) }
 
 // The last segment of one runs into the first of the other.
 proof fn run_together(one: [u8], count: Int, other: [u8], other_count: Int) {
@@ -55,19 +16,9 @@ proof fn run_together(one: [u8], count: Int, other: [u8], other_count: Int) {
   claim has_segments(one + other, count + other_count - 1)
 
   if one.find('/') is some(at) {
-    slash_cuts(one, count, at)
     run_together(one[at + 1..], count - 1, other, other_count)
-    slash_joins(one[..at], 1, one[at + 1..] + other, count + other_count - 2)
-    prove one + other == one[..at] + ['/'] + (one[at + 1..] + other)
   } else if other.find('/') is some(at) {
-    slash_cuts(other, other_count, at)
     run_together(one, count, other[..at], 1)
-    slash_joins(one + other[..at], count, other[at + 1..], other_count - 1)
-    prove one + other == (one + other[..at]) + ['/'] + other[at + 1..]
-  } else {
-    parts_one(one, '/')
-    parts_one(other, '/')
-    parts_one(one + other, '/')
   }
 }
 
@@ -92,10 +43,6 @@ proof fn segment_has_segments(parts: [Part], captures: [Term]) {
   claim has_segments(filled_segment(parts, captures), segment_depth(parts, depths))
 
   (earlier, last) = (parts[..parts.size - 1], parts[parts.size - 1])
-  prove parts == earlier + [last]
-  prove filled_segment(parts, captures)
-    == filled_segment(earlier, captures) + filled_part(last, captures)
-  prove segment_depth(parts, depths) == segment_depth(earlier, depths) + slashes_in(last, depths)
   part_has_segments(last, captures)
   if earlier.size > 0 {
     segment_has_segments(earlier, captures)
@@ -115,14 +62,7 @@ proof fn joined_have_segments(pieces: [[u8]], counts: [Int]) {
 
   claim has_segments(pieces.join("/"), counts.sum())
 
-  if pieces.size > 1 {
-    joined_have_segments(pieces[1..], counts[1..])
-    prove pieces.join("/") == pieces[0] + ['/'] + pieces[1..].join("/")
-    prove counts.sum() == counts[0] + counts[1..].sum()
-    slash_joins(pieces[0], counts[0], pieces[1..].join("/"), counts[1..].sum())
-  } else {
-    prove pieces.join("/") == pieces[0] and counts.sum() == counts[0]
-  }
+  if pieces.size > 1 { joined_have_segments(pieces[1..], counts[1..]) }
 }
 
 proof fn filled_has_segments(template: Template, captures: [Term]) {

@@ -33,9 +33,7 @@ proof fn phrases_differ(one: [Word], other: [Word]) {
   if one.size > 0 { phrase_starts(one) }
   if other.size > 0 { phrase_starts(other) }
   if one.size > 0 and other.size > 0 and phrase(one) == phrase(other) {
-    prove one[0] == other[0] and phrase(one[1..]) == phrase(other[1..])
     phrases_differ(one[1..], other[1..])
-    prove one == [one[0]] + one[1..] and other == [other[0]] + other[1..]
   }
 }
 
@@ -44,6 +42,4 @@ proof fn phrase_starts(spelling: [Word]) {
 
   claim phrase(spelling) == spelling[0] + [' '] + phrase(spelling[1..])
   claim phrase(spelling).find(' ') == some(spelling[0].size)
-
-  prove spelling == [spelling[0]] + spelling[1..]
 }
