@@ -1307,6 +1307,11 @@ test "whatever a caller sends, no secret and none of a tenant's words are logged
       expect put_vocabulary(ann, "vault_words", terms).status() == status
     }
 
+    expect put_rule(ann, "vault_rule", 1, `{p:@vault_words}`, `{p}`).status() == 200
+    too_deep = `{"vault_term/b/c/d/e/f/g/h/i":["vault_spelling"]}`
+    expect put_vocabulary(ann, "vault_words", too_deep).contains("vault_rule")
+    expect ann.delete("/vocabularies/vault_words").contains("vault_rule")
+
     texts: [(Str, Str)] = [
       ("a key", key),
       ("a session's token", token),
