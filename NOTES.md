@@ -1,21 +1,23 @@
 # Notes
 
 ## Open questions
-None.
+- Should the prefix count toward the depth? Its ticket doesn't say. It does count, since SPEC.md says that no identifier has more segments than the depth. So a well-formed prefix gets 409 if a rule wouldn't fit after it, unless the same write raises the depth enough.
 
 ## What must always hold
 1. If my best-ranked rules for a label build different identifiers, the label is refused, and the refusal names them.
 2. If one of my rules outranks every other that matches a label, the label gets that rule's identifier, and is never refused.
-3. Every identifier is non-empty segments of lowercase letters, digits and underscores, joined by slashes, and has no more segments than my depth.
-4. The same label under the same rules and vocabularies always gets the same identifier, whatever order I wrote the rules, terms and spellings in.
-5. Once I've edited a rule or a vocabulary, I never get a mapping that was made under the old one.
-6. No other tenant sees or changes my rules, vocabularies or labels, and a gateway's key can only submit labels.
-7. My keys, tokens, rules, vocabularies and labels never reach the log.
+3. Every identifier is non-empty segments of lowercase letters, digits and underscores, joined by slashes, and has no more segments than my depth, counting those of my prefix.
+4. The same label under the same rules, vocabularies and prefix always gets the same identifier, whatever order I wrote the rules, terms and spellings in.
+5. Once I've edited a rule, a vocabulary or my prefix, I never get a mapping that was made under the old one.
+6. No other tenant sees or changes my rules, vocabularies, prefix or labels, and a gateway's key can only submit labels.
+7. My keys, tokens, rules, vocabularies, prefix and labels never reach the log.
 8. A label's identifier or reason never depends on the other labels in its batch, or on how full my tenant is.
 9. I never have over 100,000 labels, and each answered label is kept unless its result says `"remembered": false`.
 10. Once I've changed my password, the old one and every earlier session and key stop working, also after a restart. Neither password reaches the log.
-11. Whatever I edit, every vocabulary that a rule uses exists, and every rule fits my depth with the deepest term in each place.
+11. Whatever I edit, every vocabulary that a rule uses exists, and every rule fits my depth after my prefix, with the deepest term in each place.
 12. A spelling has one meaning in its vocabulary.
+13. Every identifier begins with my prefix and a slash, if I have one. With none, it's just what its rule builds.
+14. My prefix never changes which labels are mapped, or the rules that a result names.
 
 ## Other rules
 - A tenant is one account, which anyone can create, and its engineers share that login. Whoever knows the password can change it, and a lost one can't be reset.
@@ -28,6 +30,8 @@ None.
 - A vocabulary that's malformed gets 400, even if it's also over a limit. So does one that lists a term twice.
 - A vocabulary that's being replaced doesn't count toward the limits on its replacement.
 - Where several rules are in a vocabulary's way, or several spellings clash, the error names just one rule or one pair of terms.
+- A tenant with no rules may set any well-formed prefix, even one that fills the depth. Every rule then gets 409 until there's room.
+- A setting that's `null` gets 400, and doesn't count as left out.
 - An identifier's length has no limit of its own. Only its segments are counted.
 - The download has every remembered label that today's rules map, and leaves out refused ones. It's for a spreadsheet unless `exact=true`.
 - Several labels may get the same identifier, since that's what aliases are for.
@@ -43,4 +47,4 @@ None.
 - A tenant's keys may have 128 requests open at once, and so may their sessions. Any more get 429. So may a slow page of labels, if they're already waiting for several.
 - The log says who called which route that writes, without the path's name or id. It also has the id of each key that's revoked, and of each tenant who changes their password, so that these can be repeated after a backup is restored.
 - A read, or a batch with no new label to keep, that's already under way when its key or session ends may still be answered. Sending it slowly gains about 3 s at most.
-- Any accepted write of a rule, a vocabulary or the depth raises the revision, even if it changes nothing.
+- Any accepted write of a rule, a vocabulary or the settings raises the revision by one, even if it changes nothing.
