@@ -412,6 +412,76 @@ test "whatever fails while batches race an edit of a vocabulary, each uses its r
   })
 }
 
+// Returns a new tenant at revision 2, whose rule `main` builds up to three segments.
+fn set_up_ahus(name: Str) -> TestClient {
+  tenant = sign_up(name)
+  terms = `{"supply_air/temp":["SAT"],"co2":["CO2"]}`
+  expect put_vocabulary(tenant, "point", terms).status() == 201
+  expect put_rule(tenant, "main", 10, `ahu {n:number} {p:@point}`, `ahu{n}/{p}`).status() == 201
+  tenant
+}
+
+fn put_prefix(client: TestClient, prefix: Str) -> Reply {
+  client.put("/settings", json.object().put("prefix", prefix).finish())
+}
+
+test "either setting may be written alone, and the other stays" {
+  with_server(() => {
+    ann = set_up_ahus("ann")
+    expect ann.get("/settings").body == `{"depth":8,"prefix":""}`
+    for index, (body, settings) in [
+      (`{"prefix":"north"}`, `{"depth":8,"prefix":"north"}`),
+      (`{"depth":10}`, `{"depth":10,"prefix":"north"}`),
+      (`{"depth":9,"prefix":"ahu3"}`, `{"depth":9,"prefix":"ahu3"}`),
+      (`{"prefix":"ahu3"}`, `{"depth":9,"prefix":"ahu3"}`),
+      (`{"prefix":""}`, `{"depth":9,"prefix":""}`),
+    ] {
+      reply = ann.put("/settings", body)
+      expect reply.status() == 200 and reply.body == settings
+
+      power_loss()
+      start([])
+      expect ann.get("/settings").body == settings and revision_of(ann) == 3 + index
+    }
+  })
+}
+
+test "settings that are malformed or missing are refused, and change nothing" {
+  with_server(() => {
+    ann = set_up_ahus("ann")
+    for prefix in ["North", "/a", "a/", "a//b", "a b", `{n}`, "x".repeat(256), "/", "é", "a\n"] {
+      refused = put_prefix(ann, prefix)
+      expect refused.status() == 400 and refused.text_at("field") == "prefix"
+    }
+
+    for body in [
+      `{}`,
+      `{"depth":0,"prefix":"north"}`,
+      `{"depth":9,"prefix":"North"}`,
+      `{"depth":9,"prefix":null}`,
+      `{"depth":null,"prefix":"north"}`,
+      `{"prefix":7}`,
+    ] {
+      expect ann.put("/settings", body).status() == 400
+    }
+
+    expect ann.get("/settings").body == `{"depth":8,"prefix":""}` and revision_of(ann) == 2
+    expect put_prefix(ann, "x".repeat(255)).status() == 200
+  })
+}
+
+test "of a depth and a prefix that are sent together, neither undoes the other" {
+  with_server(() => {
+    ann = set_up_ahus("ann")
+    (depth, prefix) = simulate(
+      only: [],
+      () => tasks.all(() => ann.put("/settings", `{"depth":10}`), () => put_prefix(ann, "north")),
+    )
+    expect depth.status() == 200 and prefix.status() == 200
+    expect ann.get("/settings").body == `{"depth":10,"prefix":"north"}` and revision_of(ann) == 4
+  })
+}
+
 test "a batch gets an identifier or a reason for each label, in order" {
   with_server(() => {
     ann = sign_up("ann")

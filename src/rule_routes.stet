@@ -4,6 +4,7 @@ import json { Json }
 import server/http { Request, Response, SignedIn }
 import server/verbs { Verbs }
 import ./access
+import ./prefix { Prefix }
 import ./rule { Definition, Rule, Source }
 import ./rulebook { Depth, Rejection, RuleName, Rulebook }
 import ./state { database }
@@ -16,15 +17,25 @@ pub fn add_routes(edit router: http.Router<Text>) {
   router.write("DELETE /rules/:name", delete_rule)
 }
 
-data Settings is Json { depth: Depth }
+data Settings is Json { depth: Depth, prefix: Prefix }
 
 fn show_settings(caller: SignedIn<Text>) -> Settings {
-  Settings { depth: access.viewer_for(caller).rulebook(database.state()).depth }
+  book = access.viewer_for(caller).rulebook(database.state())
+  Settings { depth: book.depth, prefix: book.prefix }
 }
 
-fn put_settings(caller: SignedIn<Text>, request: Request, settings: Settings) -> Response {
+// A setting that's left out stays as it is. A null is refused, since it may be meant to clear one.
+data NewSettings { depth: Depth?, prefix: Prefix? }
+NewSettings is Json { null_is_none = false }
+
+fn put_settings(caller: SignedIn<Text>, request: Request, new: NewSettings) -> Response {
+  if new.depth is none and new.prefix is none {
+    fail error.bad_request("needs a depth, a prefix or both")
+  }
+
   edit_rulebook(caller, request, book => {
-    book.set_depth(settings.depth)
+    settings = Settings { depth: new.depth else book.depth, prefix: new.prefix else book.prefix }
+    book.set_settings(settings.depth, settings.prefix)
     http.json_of(200, settings)
   })
 }

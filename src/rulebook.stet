@@ -1,7 +1,8 @@
-// One tenant's rules and vocabularies, and the depth that their identifiers have to fit. A rule
-// that's too deep is refused here, as it's written, because a label that it matched couldn't be
-// refused later.
+// One tenant's rules and vocabularies, the prefix of their identifiers, and the depth that those
+// have to fit. A rule that's too deep is refused here, as it's written, because a label that it
+// matched couldn't be refused later.
 import server/store
+import ./prefix { Prefix }
 import ./rule { Rule }
 import ./vocabulary { Vocabularies, Vocabulary }
 import ./words
@@ -19,6 +20,7 @@ pub type Rulebook {
   pub readonly rules: Map<RuleName, Rule> = Map(),
   pub readonly vocabularies: Vocabularies = Map(),
   pub readonly depth: Depth = 8,
+  pub readonly prefix: Prefix = "",
   // Every edit raises this, so one tenant never has two different rulebooks with the same revision.
   pub readonly revision: Int = 0,
 }
@@ -42,7 +44,7 @@ pub type Rejection =
 
 pub fn Rulebook.new() -> Rulebook {
   claim result.rules.is_empty() and result.depth == 8 and result.revision == 0
-  claim result.vocabularies.is_empty()
+  claim result.vocabularies.is_empty() and result.prefix.is_empty()
 
   Rulebook {}
 }
@@ -54,21 +56,25 @@ fn check_depth(name: RuleName, rule: Rule, vocabularies: Vocabularies, depth: De
   }
 }
 
-pub fn Rulebook.set_depth(edit self, depth: Depth) {
+pub fn Rulebook.set_settings(edit self, depth: Depth, prefix: Prefix) {
   claim succeeds == every _, rule in old @rules { rule.depth(@vocabularies) <= depth }
-  claim if succeeds { @depth == depth and @revision > old @revision }
+  claim if succeeds {
+    @depth == depth and @prefix == prefix and @revision > old @revision
+  }
+
   claim identical(@rules, old @rules) and identical(@vocabularies, old @vocabularies)
   claim if fails { identical(self, old self) }
 
   for name, rule in @rules { check_depth(name, rule, @vocabularies, depth) }
 
-  @depth = depth
+  (@depth, @prefix) = (depth, prefix)
   @revision += 1
 }
 
-// The depth, the vocabularies and every other rule are as they were.
+// The settings, the vocabularies and every other rule are as they were.
 pub spec fn Rulebook.differs_only_at(self, before: Rulebook, name: [u8]) -> Bool {
   @depth == before.depth
+    and @prefix == before.prefix
     and identical(@vocabularies, before.vocabularies)
     and every other: RuleName {
       other == name or @rules.get(other) == before.rules.get(other)
@@ -102,11 +108,14 @@ pub fn Rulebook.remove(edit self, name: RuleName) {
   @revision += 1
 }
 
-// The depth, the rules and every other vocabulary are as they were.
+// The settings, the rules and every other vocabulary are as they were.
 pub spec fn Rulebook.differs_only_at_vocabulary(self, before: Rulebook, name: [u8]) -> Bool {
-  @depth == before.depth and identical(@rules, before.rules) and every other: vocabulary.Name {
-    other == name or identical(@vocabularies.get(other), before.vocabularies.get(other))
-  }
+  @depth == before.depth
+    and @prefix == before.prefix
+    and identical(@rules, before.rules)
+    and every other: vocabulary.Name {
+      other == name or identical(@vocabularies.get(other), before.vocabularies.get(other))
+    }
 }
 
 // Adds the vocabulary, or replaces the one that has this name.

@@ -4,7 +4,7 @@ fn rule_for(template: Str) -> Rule { Rule(Definition { rank: 0, pattern: "*", te
 
 test "a rule may be as deep as the depth, and no deeper" {
   var book = Rulebook()
-  book.set_depth(2)
+  book.set_settings(2, "")
   book.put("two", rule_for("a/b"))
   expect book.put("three", rule_for("a/b/c")) fails :too_deep(
     rule: "three",
@@ -17,10 +17,10 @@ test "a rule may be as deep as the depth, and no deeper" {
 test "the depth can't go below that of a rule" {
   var book = Rulebook()
   book.put("three", rule_for("a/b/c"))
-  book.set_depth(3)
-  expect book.set_depth(2) fails :too_deep(rule: "three", rule_depth: 3, depth: 2)
+  book.set_settings(3, "")
+  expect book.set_settings(2, "") fails :too_deep(rule: "three", rule_depth: 3, depth: 2)
   book.remove("three")
-  book.set_depth(2)
+  book.set_settings(2, "")
 }
 
 test "a full rulebook takes no new rule, but its rules can be replaced" {

@@ -29,7 +29,7 @@ fn sighting(owner: Str) -> Private<Sighting> {
 // Returns a new rulebook after each of these depths has been set in turn.
 fn rulebook_of_depths(depths: [rulebook.Depth]) -> Rulebook {
   var book = Rulebook()
-  for depth in depths { book.set_depth(depth) }
+  for depth in depths { book.set_settings(depth, "") }
   book
 }
 
