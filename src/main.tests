@@ -482,6 +482,114 @@ test "of a depth and a prefix that are sent together, neither undoes the other" 
   })
 }
 
+test "a prefix applies at once to batches, the list and the download, but not to the rules" {
+  with_server(() => {
+    ann = set_up_ahus("ann")
+    labels: List<Text> = ["AHU-03 SAT", "AHU3 CO2", "Boiler"]
+    expect submit(ann, labels).text_at("results.1.identifier") == "ahu3/co2"
+    written = ["rules", "vocabularies"].map(name => ann.get("/{name}").json_at(name))
+
+    reply = put_prefix(ann, "campus/b2")
+    expect reply.status() == 200 and reply.body == `{"depth":8,"prefix":"campus/b2"}`
+    results = [
+      `{"label":"AHU-03 SAT","identifier":"campus/b2/ahu3/supply_air/temp","rules":["main"]}`,
+      `{"label":"AHU3 CO2","identifier":"campus/b2/ahu3/co2","rules":["main"]}`,
+      `{"label":"Boiler","reason":"no_match","rules":[]}`,
+    ]
+
+    rows = "AHU-03 SAT,campus/b2/ahu3/supply_air/temp\r\nAHU3 CO2,campus/b2/ahu3/co2\r\n"
+    for _ in 0..2 {
+      (batch, listed) = (submit(ann, labels), ann.get("/labels"))
+      expect batch.int_at("revision") == 3 and listed.int_at("revision") == 3
+      for index, result in results {
+        expect batch.json_at("results.{index}") == result
+        expect listed.json_at("labels.{index}").starts_with(result.trim_suffix("}"))
+      }
+
+      expect ann.get("/mapping.csv?exact=true").body == "label,identifier\r\n{rows}"
+      expect ann.get("/mapping.csv").body.ends_with(rows)
+      expect ann.get("/rules").text_at("rules.0.template") == `ahu{n}/{p}`
+      expect ["rules", "vocabularies"].map(name => ann.get("/{name}").json_at(name)) == written
+
+      power_loss()
+      start([])
+    }
+  })
+}
+
+test "a prefix is added even if what the rule builds begins with it" {
+  with_server(() => {
+    ann = set_up_ahus("ann")
+    _ = put_prefix(ann, "north")
+    _ = ann.put("/settings", `{"depth":10}`)
+    expect answer_for(ann, "AHU3 CO2") == "north/ahu3/co2"
+    _ = ann.put("/settings", `{"depth":9,"prefix":"ahu3"}`)
+    expect answer_for(ann, "AHU3 CO2") == "ahu3/ahu3/co2" and revision_of(ann) == 5
+  })
+}
+
+test "an empty prefix takes the last one away" {
+  with_server(() => {
+    ann = set_up_ahus("ann")
+    expect put_prefix(ann, "north").status() == 200
+    expect answer_for(ann, "AHU3 SAT") == "north/ahu3/supply_air/temp"
+    expect put_prefix(ann, "").status() == 200
+    expect answer_for(ann, "AHU3 SAT") == "ahu3/supply_air/temp" and revision_of(ann) == 4
+  })
+}
+
+test "under a prefix, tied rules still agree or conflict" {
+  with_server(() => {
+    ann = set_up_ahus("ann")
+    _ = put_prefix(ann, "north")
+    expect put_rule(ann, "other", 10, `ahu {n:number} *`, `ahu{n}/co2`).status() == 201
+    reply = submit(ann, ["AHU3 CO2", "AHU3 SAT"])
+    expect reply.json_at("results.0")
+      == `{"label":"AHU3 CO2","identifier":"north/ahu3/co2","rules":["main","other"]}`
+    expect reply.json_at("results.1")
+      == `{"label":"AHU3 SAT","reason":"conflict","rules":["main","other"]}`
+  })
+}
+
+test "a prefix counts toward the depth, whichever is edited" {
+  with_server(() => {
+    ann = set_up_ahus("ann")
+    refused = put_prefix(ann, "a/b/c/d/e/f")
+    expect refused.status() == 409 and refused.text_at("error") == "too_deep"
+    expect refused.text_at("message")
+      == "a template with 3 segments doesn't fit a depth of 8 after a prefix with 6"
+    expect ann.put("/settings", `{"depth":3,"prefix":"a"}`).status() == 409
+    expect ann.get("/settings").body == `{"depth":8,"prefix":""}` and revision_of(ann) == 2
+
+    expect put_prefix(ann, "a/b/c/d/e").status() == 200
+    expect ann.put("/settings", `{"depth":7}`).status() == 409
+    expect put_rule(ann, "other", 0, "*", "w/x/y/z").status() == 409
+    deeper = put_vocabulary(ann, "point", `{"x/y/z":["SAT"]}`)
+    expect deeper.status() == 409
+    expect deeper.text_at("message")
+      == "the rule main could build 9 segments with the prefix, which doesn't fit a depth of 8"
+    expect answer_for(ann, "AHU3 SAT") == "a/b/c/d/e/ahu3/supply_air/temp" and revision_of(ann) == 3
+  })
+}
+
+test "a depth and a prefix that are written together only have to fit each other" {
+  with_server(() => {
+    ann = set_up_ahus("ann")
+    expect ann.put("/settings", `{"depth":9,"prefix":"a/b/c/d/e/f"}`).status() == 200
+    expect ann.put("/settings", `{"depth":3,"prefix":""}`).status() == 200
+    expect revision_of(ann) == 4
+  })
+}
+
+test "with no rules, a prefix may fill the depth, and then no rule fits" {
+  with_server(() => {
+    ann = sign_up("ann")
+    expect put_prefix(ann, "a/".repeat(each(7, 127)) + "a").status() == 200
+    expect put_rule(ann, "all", 0, "*", "x").status() == 409
+    expect answer_for(ann, "SAT") == "no_match"
+  })
+}
+
 test "a batch gets an identifier or a reason for each label, in order" {
   with_server(() => {
     ann = sign_up("ann")

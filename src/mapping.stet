@@ -1,5 +1,6 @@
 // Decides what a label maps to under a rulebook.
 import json { Json }
+import ./prefix { add_prefix }
 import ./rule { Rule, same_meanings_same_identifier }
 import ./rulebook { Rulebook }
 import ./template
@@ -86,7 +87,7 @@ pub fn map_label(book: Rulebook, text: Str) -> Outcome {
   first = best.first() else return :no_match
   rules = best.map(each => copy each.name).sorted()
   if best.any(each => each.identifier != first.identifier) { return :conflict(rules: rules) }
-  :mapped(identifier: first.identifier, rules: rules)
+  :mapped(identifier: add_prefix(book.prefix, first.identifier), rules: rules)
 }
 
 data Match { name: Text, rank: Int, identifier: Text }

@@ -7,3 +7,12 @@ pub type Prefix = Text
     "must be empty, or up to 255 bytes of segments of a-z, 0-9 and _, joined by slashes"
 
 fn has_segments(text: Str) -> Bool { text.split('/').all(words.is_segment) }
+
+// How many segments it adds to an identifier.
+pub fn prefix_depth(prefix: Prefix) -> Size {
+  if prefix.is_empty() { 0 } else { prefix.bytes.count(byte => byte == '/') + 1 }
+}
+
+pub fn add_prefix(prefix: Prefix, built: Str) -> Text {
+  if prefix.is_empty() { built } else { "{prefix}/{built}" }
+}

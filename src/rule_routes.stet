@@ -95,13 +95,21 @@ pub fn edit_rulebook(
 // The vocabularies' routes send an error's sentence, which names the rule that's in the way.
 fn error_for(rejection: Rejection) -> error.Error {
   match rejection {
-    :too_deep(rule, rule_depth, depth) => error.with_sentence(
+    :too_deep(rule, rule_depth, 0, depth) => error.with_sentence(
       error.conflict(
         "a template with {rule_depth} segments doesn't fit a depth of {depth}",
         code: "too_deep",
       ),
       `the rule {rule} could build {count} segments, which doesn't fit a depth of {depth}`,
       [("rule", Text(rule)), ("count", "{rule_depth}"), ("depth", "{depth}")],
+    )
+    :too_deep(rule, rule_depth, prefix_depth, depth) => error.with_sentence(
+      error.conflict(
+        "a template with {rule_depth} segments doesn't fit a depth of {depth} after a prefix with {prefix_depth}",
+        code: "too_deep",
+      ),
+      `the rule {rule} could build {count} segments with the prefix, which doesn't fit a depth of {depth}`,
+      [("rule", Text(rule)), ("count", "{prefix_depth + rule_depth}"), ("depth", "{depth}")],
     )
     :missing_vocabulary => error.with_field(
       error.conflict("names a vocabulary that doesn't exist", code: "missing_vocabulary"),

@@ -2,7 +2,7 @@
 // have to fit. A rule that's too deep is refused here, as it's written, because a label that it
 // matched couldn't be refused later.
 import server/store
-import ./prefix { Prefix }
+import ./prefix { Prefix, prefix_depth }
 import ./rule { Rule }
 import ./vocabulary { Vocabularies, Vocabulary }
 import ./words
@@ -25,7 +25,7 @@ pub type Rulebook {
   pub readonly revision: Int = 0,
 }
   claim every _, rule in @rules { rule.is_covered_by(@vocabularies) }
-  claim every _, rule in @rules { rule.depth(@vocabularies) <= @depth }
+  claim every _, rule in @rules { fits(rule, @vocabularies, @prefix, @depth) }
   claim every method { @revision > old @revision or identical(self, old self) }
 
 pub Rulebook is store.Row
@@ -33,7 +33,7 @@ pub Rulebook is Equal
 
 // Why an edit was turned down.
 pub type Rejection =
-  | too_deep(rule: RuleName, rule_depth: Int, depth: Depth)
+  | too_deep(rule: RuleName, rule_depth: Int, prefix_depth: Size, depth: Depth)
   | missing_vocabulary
   | vocabulary_in_use(rule: RuleName)
   | too_many_rules
@@ -49,15 +49,26 @@ pub fn Rulebook.new() -> Rulebook {
   Rulebook {}
 }
 
-fn check_depth(name: RuleName, rule: Rule, vocabularies: Vocabularies, depth: Depth) {
-  rule_depth = rule.count_segments(vocabularies)
-  if rule_depth > depth {
-    fail Rejection.too_deep(rule: name, rule_depth: rule_depth, depth: depth)
+// The prefix is part of every identifier, so its segments count toward the depth.
+pub spec fn fits(rule: Rule, vocabularies: Vocabularies, prefix: Prefix, depth: Depth) -> Bool {
+  prefix_depth(prefix) + rule.depth(vocabularies) <= depth
+}
+
+fn check_depth(
+  name: RuleName,
+  rule: Rule,
+  vocabularies: Vocabularies,
+  prefix: Prefix,
+  depth: Depth,
+) {
+  (added, rule_depth) = (prefix_depth(prefix), rule.count_segments(vocabularies))
+  if rule_depth > depth - added {
+    fail Rejection.too_deep(rule: name, rule_depth: rule_depth, prefix_depth: added, depth: depth)
   }
 }
 
 pub fn Rulebook.set_settings(edit self, depth: Depth, prefix: Prefix) {
-  claim succeeds == every _, rule in old @rules { rule.depth(@vocabularies) <= depth }
+  claim succeeds == every _, rule in old @rules { fits(rule, @vocabularies, prefix, depth) }
   claim if succeeds {
     @depth == depth and @prefix == prefix and @revision > old @revision
   }
@@ -65,7 +76,7 @@ pub fn Rulebook.set_settings(edit self, depth: Depth, prefix: Prefix) {
   claim identical(@rules, old @rules) and identical(@vocabularies, old @vocabularies)
   claim if fails { identical(self, old self) }
 
-  for name, rule in @rules { check_depth(name, rule, @vocabularies, depth) }
+  for name, rule in @rules { check_depth(name, rule, @vocabularies, prefix, depth) }
 
   (@depth, @prefix) = (depth, prefix)
   @revision += 1
@@ -85,13 +96,15 @@ pub spec fn Rulebook.differs_only_at(self, before: Rulebook, name: [u8]) -> Bool
 pub fn Rulebook.put(edit self, name: RuleName, take rule: Rule) {
   spec has_room = (old @rules).size < 1_000 or (old @rules).has(name)
   claim succeeds
-    == (has_room and rule.is_covered_by(@vocabularies) and rule.depth(@vocabularies) <= @depth)
+    == (has_room
+      and rule.is_covered_by(@vocabularies)
+      and fits(rule, @vocabularies, @prefix, @depth))
   claim if succeeds { @rules.get(name) == some(rule) and @revision > old @revision }
   claim @differs_only_at(old self, name)
   claim if fails { identical(self, old self) }
 
   if not rule.is_covered_by(@vocabularies) { fail Rejection.missing_vocabulary }
-  check_depth(name, rule, @vocabularies, @depth)
+  check_depth(name, rule, @vocabularies, @prefix, @depth)
   if @rules.size >= max_rules and not @rules.has(name) { fail Rejection.too_many_rules }
 
   @rules[name] = rule
@@ -124,7 +137,7 @@ pub fn Rulebook.put_vocabulary(edit self, name: vocabulary.Name, new: Frozen<Voc
   claim succeeds
     == (wanted.size <= 100
       and wanted.values().sum(each => each.spelling_count) <= 10_000
-      and every _, rule in @rules { rule.depth(wanted) <= @depth })
+      and every _, rule in @rules { fits(rule, wanted, @prefix, @depth) })
   claim if succeeds {
     identical(@vocabularies.get(name), some(new)) and @revision > old @revision
   }
@@ -138,7 +151,7 @@ pub fn Rulebook.put_vocabulary(edit self, name: vocabulary.Name, new: Frozen<Voc
     fail Rejection.too_many_spellings
   }
 
-  for rule_name, rule in @rules { check_depth(rule_name, rule, vocabularies, @depth) }
+  for rule_name, rule in @rules { check_depth(rule_name, rule, vocabularies, @prefix, @depth) }
 
   @vocabularies = vocabularies
   @revision += 1

@@ -9,6 +9,7 @@ test "a rule may be as deep as the depth, and no deeper" {
   expect book.put("three", rule_for("a/b/c")) fails :too_deep(
     rule: "three",
     rule_depth: 3,
+    prefix_depth: 0,
     depth: 2,
   )
   expect book.rules.keys() == ["two"]
@@ -18,7 +19,12 @@ test "the depth can't go below that of a rule" {
   var book = Rulebook()
   book.put("three", rule_for("a/b/c"))
   book.set_settings(3, "")
-  expect book.set_settings(2, "") fails :too_deep(rule: "three", rule_depth: 3, depth: 2)
+  expect book.set_settings(2, "") fails :too_deep(
+    rule: "three",
+    rule_depth: 3,
+    prefix_depth: 0,
+    depth: 2,
+  )
   book.remove("three")
   book.set_settings(2, "")
 }
