@@ -590,6 +590,70 @@ test "with no rules, a prefix may fill the depth, and then no rule fits" {
   })
 }
 
+test "of a prefix and an edit that don't fit together, only one is saved" {
+  with_server(() => {
+    ann = set_up_ahus("ann")
+    (path, body) = each(
+      ("/settings", `{"depth":3}`),
+      ("/rules/main", `{"rank":0,"pattern":"*","template":"a/b/c/d"}`),
+      ("/vocabularies/point", `{"terms":{"a/b/c":["SAT"]}}`),
+    )
+    (prefix, edited) = simulate(
+      only: [],
+      () => tasks.all(() => put_prefix(ann, "p/q/r/s/t"), () => ann.put(path, body)),
+    )
+    expect (prefix.status(), edited.status()) is (200, 409) | (409, 200)
+    expect answer_for(ann, "AHU3 SAT").starts_with("p/") == (prefix.status() == 200)
+  })
+}
+
+test "whatever fails while batches race a new prefix, none mixes it with the old one" {
+  with_server(() => {
+    ann = set_up_ahus("ann")
+    _ = put_prefix(ann, "revision3")
+    expect answer_for(ann, "AHU3 CO2") == "revision3/ahu3/co2"
+    (edited, batches) = simulate(
+      () => tasks.all(
+        () => ann.put("/settings", `{"depth":4,"prefix":"revision4"}`),
+        () => tasks.map_index(3, _ => submit(ann, ["AHU3 CO2", "AHU4 CO2"])),
+      )
+    )
+
+    for reply in batches {
+      if reply.end is :status(200) {
+        prefix = "revision{reply.int_at("revision")}"
+        expect reply.text_at("results.0.identifier") == "{prefix}/ahu3/co2"
+        expect reply.text_at("results.1.identifier") == "{prefix}/ahu4/co2"
+      }
+    }
+
+    revision = revision_of(ann)
+    if edited.end is :status(200) { expect revision == 4 }
+    expect ann.get("/settings").int_at("depth") == if revision == 4 { 4 } else { 8 }
+    expect answer_for(ann, "AHU3 CO2") == "revision{revision}/ahu3/co2"
+    expect put_prefix(ann, "last").status() == 200
+    expect answer_for(ann, "AHU3 CO2") == "last/ahu3/co2"
+  })
+}
+
+test "the prefix is closed to gateways and other tenants, and ends with the account" {
+  with_server(() => {
+    (ann, bo) = (set_up_ahus("ann"), set_up_ahus("bo"))
+    (gateway, _) = add_gateway(ann, "roof")
+    _ = put_prefix(ann, "north")
+    expect gateway.get("/settings").status() == 401
+    expect put_prefix(gateway, "south").status() == 401
+    expect answer_for(gateway, "AHU3 CO2") == "north/ahu3/co2"
+    expect bo.get("/settings").text_at("prefix") == "" and answer_for(bo, "AHU3 CO2") == "ahu3/co2"
+
+    expect ann.delete("/me").status() == 204
+    newcomer = set_up_ahus("ann")
+    expect newcomer.put("/settings", `{"depth":8}`).text_at("prefix") == ""
+    expect answer_for(newcomer, "AHU3 CO2") == "ahu3/co2"
+    expect becomes_true(1m, () => stored_rows("rulebooks").size == 2)
+  })
+}
+
 test "a batch gets an identifier or a reason for each label, in order" {
   with_server(() => {
     ann = sign_up("ann")
@@ -929,7 +993,7 @@ type Action = put(Few, ModelRule) | delete(Few) | crash
 type Actions = List<Action> where it.size <= 12
 
 // The spec's rule for the label "p0" or "p1". A rule whose `matches` is 2 matches both.
-fn model_result(rules: [ModelRule?], label: Int) -> Text {
+fn model_result(rules: [ModelRule?], label: Int, prefix: Str = "") -> Text {
   for rank in [2, 1, 0] {
     var names = List<Text>(), built = Set<Int>()
     for index, slot in rules {
@@ -945,7 +1009,8 @@ fn model_result(rules: [ModelRule?], label: Int) -> Text {
     }
 
     if built.size == 1 {
-      return result.put("identifier", "id{built.keys()[0]}").put("rules", names).finish()
+      identifier = "{prefix}{if prefix == "" { "" } else { "/" }}id{built.keys()[0]}"
+      return result.put("identifier", identifier).put("rules", names).finish()
     }
   }
 
@@ -992,6 +1057,7 @@ type Step =
   | put(Few, ModelRule)
   | delete(Few)
   | set_depth(Point)
+  | set_prefix(Few)
   | send(Point)
   | forget(Point)
   | rejoin
@@ -1002,7 +1068,20 @@ data ModelTenant {
   rules: List<ModelRule?> = [none, none, none],
   revision: Int = 0,
   depth: Int = 8,
+  prefix: Text = "",
   knows: [Bool; 2] = [false, false],
+}
+
+// Expects the edit to be accepted with this status, unless a rule could then build an identifier
+// that's too deep. Each rule builds one segment.
+fn ModelTenant.try_edit(edit self, take edited: ModelTenant, reply: Reply, status: Int) {
+  segments = if edited.prefix == "" { 1 } else { edited.prefix.split('/').count() + 1 }
+  if segments > edited.depth and edited.rules.any(rule => rule is not none) {
+    expect reply.status() == 409
+  } else {
+    expect reply.status() == status
+    self = ModelTenant { ..edited, revision: @revision + 1 }
+  }
 }
 
 fn take_step(edit client: TestClient, edit model: ModelTenant, name: Str, step: Step) {
@@ -1010,9 +1089,9 @@ fn take_step(edit client: TestClient, edit model: ModelTenant, name: Str, step: 
     :put(index, rule) => {
       pattern = ["p0", "p1", "p *"][rule.matches]
       reply = put_rule(client, "r{index}", rule.rank, pattern, "id{rule.builds}")
-      expect reply.status() == if model.rules[index] is none { 201 } else { 200 }
-      model.rules[index] = rule
-      model.revision += 1
+      var edited = copy model
+      edited.rules[index] = rule
+      model.try_edit(edited, reply, if model.rules[index] is none { 201 } else { 200 })
     }
     :delete(index) => {
       exists = model.rules[index] is not none
@@ -1021,14 +1100,17 @@ fn take_step(edit client: TestClient, edit model: ModelTenant, name: Str, step: 
       if exists { model.revision += 1 }
     }
     :set_depth(choice) => {
-      model.depth = [1, 8][choice]
-      model.revision += 1
-      expect client.put("/settings", json.object().put("depth", model.depth).finish()).status()
-        == 200
+      depth = [1, 8][choice]
+      reply = client.put("/settings", json.object().put("depth", depth).finish())
+      model.try_edit(ModelTenant { ..model, depth }, reply, 200)
+    }
+    :set_prefix(choice) => {
+      prefix = ["", "id0", "a/b/c/d/e/f/g"][choice]
+      model.try_edit(ModelTenant { ..model, prefix }, put_prefix(client, prefix), 200)
     }
     :send(point) => {
       reply = submit(client, ["p{point}"])
-      expect reply.json_at("results.0") == model_result(model.rules, point)
+      expect reply.json_at("results.0") == model_result(model.rules, point, model.prefix)
       expect reply.int_at("revision") == model.revision
       model.knows[point] = true
     }
@@ -1045,7 +1127,8 @@ fn take_step(edit client: TestClient, edit model: ModelTenant, name: Str, step: 
 }
 
 fn expect_reads_agree(client: TestClient, model: ModelTenant) {
-  expect client.get("/settings").int_at("depth") == model.depth
+  settings = client.get("/settings")
+  expect settings.int_at("depth") == model.depth and settings.text_at("prefix") == model.prefix
   rules = client.get("/rules")
   expect rules.int_at("revision") == model.revision
   expect rules.int_at("rules.size") == model.rules.count(rule => rule is not none)
@@ -1054,7 +1137,7 @@ fn expect_reads_agree(client: TestClient, model: ModelTenant) {
   var listed = 0, refused = 0, sheet = "label,identifier\r\n"
   for point, is_known in model.knows {
     if not is_known { continue }
-    expected = model_result(model.rules, point)
+    expected = model_result(model.rules, point, model.prefix)
     expect labels.json_at("labels.{listed}").starts_with(expected.trim_suffix("}"))
     listed += 1
     match json.parse(expected).at("identifier").opt_text() {
@@ -1279,7 +1362,7 @@ test "a new password ends the old one and each earlier session and key, and keep
     (ann, gateway) = set_up_site("ann")
     (bo, bos_gateway) = set_up_site("bo")
     leaver = log_in("ann")
-    _ = ann.put("/settings", `{"depth":5}`)
+    _ = ann.put("/settings", `{"depth":5,"prefix":"north"}`)
     _ = submit(gateway, ["AHU3 SAT"])
     paths = ["/rules", "/settings", "/labels", "/mapping.csv"]
     before = paths.map(path => ann.get(path).body)
@@ -1490,6 +1573,14 @@ test "whatever a caller sends, no secret and none of a tenant's words are logged
     expect put_vocabulary(ann, "vault_words", too_deep).contains("vault_rule")
     expect ann.delete("/vocabularies/vault_words").contains("vault_rule")
 
+    for (prefix, status) in [
+      ("vault_place", 200),
+      ("vault_place/", 400),
+      ("vault_place/b/c/d/e/f/g/h", 409),
+    ] {
+      expect put_prefix(ann, prefix).status() == status
+    }
+
     texts: [(Str, Str)] = [
       ("a key", key),
       ("a session's token", token),
@@ -1500,6 +1591,7 @@ test "whatever a caller sends, no secret and none of a tenant's words are logged
       ("a vocabulary's name", "vault_words"),
       ("a term", "vault_term"),
       ("a spelling", "vault_spelling"),
+      ("a prefix", "vault_place"),
     ]
 
     for index, (method, pattern) in served_routes() {
@@ -1522,6 +1614,7 @@ test "whatever a caller sends, no secret and none of a tenant's words are logged
       a vocabulary's name: nowhere
       a term: nowhere
       a spelling: nowhere
+      a prefix: nowhere
       """)
   })
 }
@@ -1540,6 +1633,7 @@ fn set_up_customer(name: Str) -> Customer {
   }
 
   expect put_rule(owner, "{name}_any", 0, "\{p:@{name}_point}", `{p}`).status() == 201
+  expect put_prefix(owner, "{name}_campus").status() == 200
   (gateway, _) = add_gateway(owner, "{name}_gateway")
   (retired, retired_id) = add_gateway(owner, "{name}_retired")
   expect submit(gateway, ["{name} sat", "{name} oat"]).status() == 200
@@ -1577,6 +1671,7 @@ test "nobody else can tell what Ann has saved" {
       outsiders,
       () => put_vocabulary(ann, "secret", `{"secret":["secret"]}`),
     )
+    _ = worlds.secretly(ann, outsiders, () => put_prefix(ann, "secret"))
     _ = worlds.secretly(ann, outsiders, () => submit(ann, ["secret label"]))
     for outsider in outsiders {
       _ = change_password(outsider, "ann password", "a fresh secret")
