@@ -1,6 +1,6 @@
 // Decides what a label maps to under a rulebook.
 import json { Json }
-import ./prefix { add_prefix }
+import ./prefix { add_prefix, prefixed }
 import ./rule { Rule, same_meanings_same_identifier }
 import ./rulebook { Rulebook }
 import ./template
@@ -25,11 +25,12 @@ spec fn is_best(book: Rulebook, rule: Rule, label: [Word]) -> Bool {
   }
 }
 
-// There's a best rule, and every best rule builds this identifier.
+// There's a best rule, and every best rule builds what follows the prefix in this identifier.
 spec fn is_agreed(book: Rulebook, label: [Word], identifier: [u8]) -> Bool {
   (any _, rule in book.rules { is_best(book, rule, label) }) and every _, rule in book.rules {
     if is_best(book, rule, label) {
-      rule.apply(book.vocabularies, label) is some(built) and built == identifier
+      rule.apply(book.vocabularies, label) is some(built)
+        and prefixed(book.prefix, built) == identifier
     }
   }
 }
@@ -66,7 +67,9 @@ pub fn map_label(book: Rulebook, text: Str) -> Outcome {
         other.apply(book.vocabularies, label) == rule.apply(book.vocabularies, label)
       }
     } {
-      result is :mapped(identifier, _) and rule.apply(book.vocabularies, label) == some(identifier)
+      result is :mapped(identifier, _)
+        and rule.apply(book.vocabularies, label) is some(built)
+        and identifier == prefixed(book.prefix, built)
     }
   }
 
@@ -80,6 +83,10 @@ pub fn map_label(book: Rulebook, text: Str) -> Outcome {
   claim (result is :no_match)
     == every _, rule in book.rules { rule.apply(book.vocabularies, label) is none }
   claim if result is :mapped(identifier, _) { template.is_identifier(identifier, book.depth) }
+  claim if result is :mapped(identifier, _) and not book.prefix.is_empty() {
+    identifier.starts_with(book.prefix) and identifier.get(book.prefix.size) == some('/')
+  }
+
   claim result is not :too_long
   claim never panics
 
@@ -87,6 +94,8 @@ pub fn map_label(book: Rulebook, text: Str) -> Outcome {
   first = best.first() else return :no_match
   rules = best.map(each => copy each.name).sorted()
   if best.any(each => each.identifier != first.identifier) { return :conflict(rules: rules) }
+
+  proof prefix.stays_an_identifier(book.prefix, first.identifier, book.depth)
   :mapped(identifier: add_prefix(book.prefix, first.identifier), rules: rules)
 }
 
@@ -138,8 +147,24 @@ fn best_matches(book: Rulebook, label: [Word]) -> List<Match> {
   best
 }
 
+// They're the same, except perhaps for the prefixes that their identifiers begin with.
+spec fn differ_only_by_prefix(
+  outcome: Outcome,
+  prefix: [u8],
+  other: Outcome,
+  other_prefix: [u8],
+) -> Bool {
+  match (outcome, other) {
+    (:mapped(identifier, names), :mapped(other_identifier, others)) => names == others
+      and any built: Text {
+        identifier == prefixed(prefix, built) and other_identifier == prefixed(other_prefix, built)
+      }
+    else => outcome == other
+  }
+}
+
 // Rulebooks that have the same rules, and whose vocabularies mean the same, map a label alike,
-// whatever their order, depth and revision.
+// whatever their order, depth and revision. A prefix changes nothing but how an identifier begins.
 pub proof fn same_rules_same_outcome(one: Rulebook, another: Rulebook, text: Str) {
   spec label = words.split(text)
 
@@ -150,7 +175,8 @@ pub proof fn same_rules_same_outcome(one: Rulebook, another: Rulebook, text: Str
   require every _, rule in another.rules { rule.apply(another.vocabularies, label) returns _ }
 
   claim if map_label(one, text) returns outcome and map_label(another, text) returns other {
-    outcome == other
+    differ_only_by_prefix(outcome, one.prefix, other, another.prefix)
+      and (one.prefix != another.prefix or outcome == other)
   }
 
   if map_label(one, text) returns outcome and map_label(another, text) returns other {
@@ -212,8 +238,15 @@ proof fn same_rules_agree(one: Rulebook, another: Rulebook, label: [Word], ident
   require every _, rule in one.rules { rule.apply(one.vocabularies, label) returns _ }
   require every _, rule in another.rules { rule.apply(another.vocabularies, label) returns _ }
 
-  claim if is_agreed(one, label, identifier) { is_agreed(another, label, identifier) }
+  claim if is_agreed(one, label, identifier) {
+    any _, rule in one.rules {
+      rule.apply(one.vocabularies, label) is some(built)
+        and identifier == prefixed(one.prefix, built)
+        and is_agreed(another, label, prefixed(another.prefix, built))
+    }
+  }
 
   same_rules_same_best(one, another, label)
   same_rules_same_best(another, one, label)
+  prefix.keeps_apart(one.prefix)
 }

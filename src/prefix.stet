@@ -1,4 +1,5 @@
 // What a tenant puts before all of their identifiers, such as `campus/b2`.
+import ./template { is_identifier }
 import ./words
 
 // It has the form of an identifier, or is empty if there's none.
@@ -10,9 +11,39 @@ fn has_segments(text: Str) -> Bool { text.split('/').all(words.is_segment) }
 
 // How many segments it adds to an identifier.
 pub fn prefix_depth(prefix: Prefix) -> Size {
+  claim result == if prefix.is_empty() { 0 } else { prefix.parts('/').size }
+
   if prefix.is_empty() { 0 } else { prefix.bytes.count(byte => byte == '/') + 1 }
 }
 
+// The identifier for what a rule has built.
+pub spec fn prefixed(prefix: [u8], built: [u8]) -> [u8] {
+  if prefix.is_empty() { built } else { prefix + ['/'] + built }
+}
+
 pub fn add_prefix(prefix: Prefix, built: Str) -> Text {
+  claim result == prefixed(prefix, built)
+
   if prefix.is_empty() { built } else { "{prefix}/{built}" }
+}
+
+pub proof fn stays_an_identifier(prefix: Prefix, built: [u8], depth: Int) {
+  require is_identifier(built, depth - prefix_depth(prefix))
+
+  claim is_identifier(prefixed(prefix, built), depth)
+
+  parts_join(prefix, '/', built)
+}
+
+// So rules that disagree still do once the prefix is added.
+pub proof fn keeps_apart(prefix: Prefix) {
+  claim every one: Text {
+    every another: Text {
+      if prefixed(prefix, one) == prefixed(prefix, another) { one == another }
+    }
+  }
+
+  if not prefix.is_empty() {
+    prove every built: Text { prefixed(prefix, built)[prefix.size + 1..] == built }
+  }
 }
