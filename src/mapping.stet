@@ -190,6 +190,10 @@ pub proof fn same_rules_same_outcome(one: Rulebook, another: Rulebook, text: Str
       same_rules_are_named(another, one, label, others, names)
       same_members_sorted(names, others, (a, b) => a < b)
     }
+
+    // These steps keep the proof from needing a long search.
+    prove (outcome is :mapped(_, _)) == (other is :mapped(_, _))
+    prove (outcome is :no_match) == (other is :no_match)
   }
 }
 

@@ -31,8 +31,6 @@ pub proof fn stays_an_identifier(prefix: Prefix, built: [u8], depth: Int) {
   require is_identifier(built, depth - prefix_depth(prefix))
 
   claim is_identifier(prefixed(prefix, built), depth)
-
-  parts_join(prefix, '/', built)
 }
 
 // So rules that disagree still do once the prefix is added.
@@ -41,9 +39,5 @@ pub proof fn keeps_apart(prefix: Prefix) {
     every another: Text {
       if prefixed(prefix, one) == prefixed(prefix, another) { one == another }
     }
-  }
-
-  if not prefix.is_empty() {
-    prove every built: Text { prefixed(prefix, built)[prefix.size + 1..] == built }
   }
 }
