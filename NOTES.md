@@ -1,7 +1,7 @@
 # Notes
 
 ## Open questions
-- Should the prefix count toward the depth? Its ticket doesn't say. It does count, since SPEC.md says that no identifier has more segments than the depth. So a well-formed prefix gets 409 if a rule wouldn't fit after it, unless the same write raises the depth enough.
+None.
 
 ## What must always hold
 1. If my best-ranked rules for a label build different identifiers, the label is refused, and the refusal names them.
