@@ -1527,6 +1527,68 @@ test "whatever fails, the password, the sessions and the keys end together or no
   })
 }
 
+// Returns a new tenant at revision 1.
+fn set_up_vav(name: Str) -> TestClient {
+  tenant = sign_up(name)
+  expect put_rule(tenant, "vav", 10, `vav {n:number} {p}`, `vav{n}/{p}`).status() == 201
+  tenant
+}
+
+// Runs `meanwhile` while the leaver has 128 requests open to each path. Each gets a byte of its
+// body every 5 s, and is opened again when it ends, for as long as the leaver is signed in.
+fn while_holding_open(leaver: TestClient, paths: [Text], meanwhile: fn()) {
+  slow = leaver.with_slow_body(500s).with_timeout(10m)
+  tasks.cancel_when(
+    () => tasks.each_index(128 * paths.size, index => {
+      while slow.post(paths[index % paths.size], " ".repeat(100)).end is not :status(401) {
+        if tasks.sleep(1s) is not :woke { return }
+      }
+    }),
+    () => {
+      wait(2s)
+      meanwhile()
+    },
+  )
+}
+
+test "a key that trickles its batches stops blocking the other gateways once it has ended" {
+  with_server(() => {
+    ann = set_up_vav("ann")
+    ((leaver, id), (other, _)) = (add_gateway(ann, "leaver"), add_gateway(ann, "roof"))
+    is_revoked = each(true, false)
+    while_holding_open(leaver, ["/batches"], () => {
+      expect submit(other, ["VAV7 Flow"]).status() == 429
+      gateway = if is_revoked {
+        expect ann.delete("/keys/{id}").status() == 204
+        other
+      } else {
+        add_gateway(client_of(change_password(ann, "ann password", "a fresh secret")), "new").0
+      }
+
+      wait(30s)
+      expect answer_for(gateway, "VAV7 Flow") == "vav7/flow"
+    })
+  })
+}
+
+test "a batch's body may take 15 s to arrive" {
+  with_server(() => {
+    (gateway, _) = add_gateway(set_up_vav("ann"), "roof")
+    expect answer_for(gateway.with_slow_body(15s), "VAV7 Flow") == "vav7/flow"
+  })
+}
+
+test "a session that holds its requests open can't block a change of password, or outlast it" {
+  with_server(() => {
+    while_holding_open(set_up_vav("ann"), ["/batches", "/password"], () => {
+      changed = change_password(log_in("ann"), "ann password", "a fresh secret")
+      expect changed.status() == 200
+      wait(30s)
+      expect client_of(changed).get("/rules").status() == 200
+    })
+  })
+}
+
 test "a change of password is logged, but neither password is logged or saved" {
   with_server(() => {
     since = checkpoint()
