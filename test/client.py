@@ -28,8 +28,8 @@ def restart(server):
     return start()
 
 
-def call(token, method, path, body=None, status=200):
-    """Checks the response's status, and returns its body, parsed if it's JSON."""
+def send(token, method, path, body=None):
+    """Returns the response's status, and its body, parsed if it's JSON."""
     headers = {"Content-Type": "application/json"}
     if token:
         headers["Authorization"] = f"Bearer {token}"
@@ -38,12 +38,22 @@ def call(token, method, path, body=None, status=200):
     response = connection.getresponse()
     text = response.read().decode()
     connection.close()
-    assert response.status == status, (method, path, response.status, text[:200])
-    return json.loads(text) if "json" in response.getheader("Content-Type", "") else text
+    return response.status, json.loads(text) if "json" in response.getheader("Content-Type", "") else text
+
+
+def call(token, method, path, body=None, status=200):
+    """Checks the response's status, and returns its body."""
+    got, reply = send(token, method, path, body)
+    assert got == status, (method, path, got, str(reply)[:200])
+    return reply
 
 
 def join(name):
     return call(None, "POST", "/join", {"name": name, "password": "a long password"})["token"]
+
+
+def log_in(name):
+    return call(None, "POST", "/login", {"name": name, "password": "a long password"})["token"]
 
 
 def put_rule(token, name, pattern, template, status=201):

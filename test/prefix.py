@@ -3,11 +3,7 @@
 import os
 import tarfile
 
-from client import call, join, put_rule, restart, start, submit
-
-
-def log_in(name):
-    return call(None, "POST", "/login", {"name": name, "password": "a long password"})["token"]
+from client import call, join, log_in, put_rule, restart, start, submit
 
 
 def check_ahus(tenant, revision, start_of_identifier):
