@@ -18,6 +18,7 @@ None.
 12. A spelling has one meaning in its vocabulary.
 13. Every identifier begins with my prefix and a slash, if I have one. With none, it's just what its rule builds.
 14. My prefix never changes which labels are mapped, or the rules that a result names.
+15. I can always shut out a leaver's keys and sessions. Requests that one session holds open never block another's change of password, and within 30 s of my ending a key or session, its requests stop counting against my other callers. My open requests stay bounded.
 
 ## Other rules
 - A tenant is one account, which anyone can create, and its engineers share that login. Whoever knows the password can change it, and a lost one can't be reset.
@@ -44,7 +45,8 @@ None.
 - Each edit saves all of a tenant's rules and vocabularies again, and other tenants' writes wait for it. That takes about 10 ms with 10,000 ordinary spellings, and 0.2 s with the longest.
 - A download gets 507 if it needs over 512 MiB of memory, which takes identifiers of well over 1,000 bytes each.
 - Batches with huge replies, as from such identifiers or 1,000 tied rules, get 500 if together they'd use up the server's memory.
-- A tenant's keys may have 128 requests open at once, and so may their sessions. Any more get 429. So may a slow page of labels, if they're already waiting for several.
+- The count of a tenant's open requests starts afresh after a revoked key, a login, a logout or a change of password, but at most once in 25 s. Earlier requests go on uncounted until they end, which for a reply that's read slowly is only forced if the server is full. If a session just expires, such a reply counts until the next of those.
+- A slow page of labels may get 429, if its tenant is already waiting for several.
 - The log says who called which route that writes, without the path's name or id. It also has the id of each key that's revoked, and of each tenant who changes their password, so that these can be repeated after a backup is restored.
 - A read, or a batch with no new label to keep, that's already under way when its key or session ends may still be answered. Sending it slowly gains about 3 s at most.
 - Any accepted write of a rule, a vocabulary or the settings raises the revision by one, even if it changes nothing.

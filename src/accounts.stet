@@ -6,6 +6,7 @@ import server/account
 import server/http { Anyone, NoLimit, Request, Response, SignedIn }
 import server/members
 import server/verbs { Verbs }
+import ./open_requests { stop_counting_after }
 import ./state { database, State }
 
 pub fn add_routes(edit router: http.Router<Text>) {
@@ -30,11 +31,18 @@ fn join(_: Anyone<NoLimit>, request: Request) -> Response {
 }
 
 fn log_in(_: Anyone<NoLimit>, request: Request) -> Response {
-  members.log_in_by_name(request, database)
+  response = members.log_in_by_name(request, database)
+
+  // A tenant has only so many sessions, so this one may have ended another.
+  if database.members().by_name(members.login_in(request, "name").name) is some(member) {
+    open_requests.begin_round(member.id)
+  }
+
+  response
 }
 
 fn log_out(caller: SignedIn<Text>, request: Request) -> Response {
-  members.log_out(request, caller, database)
+  stop_counting_after(caller.id, () => members.log_out(request, caller, database))
 }
 
 // This ends all of the tenant's sessions and keys, and the reply carries a new session's token.
@@ -47,17 +55,20 @@ fn change_password(
   current = account.password_in(request)
   new = account.password_in(request, "new_password")
   is_unchanged = repeats_password(body, form)
-  members.new_password(request, caller, current, new, database, (draft, member) => {
-    // `current` has been checked by now, so a wrong one has got 403. Failing undoes the change.
-    if is_unchanged {
-      refusal = error.bad_request("must differ from the current password", code: "bad_password")
-      fail error.with_field(refusal, "new_password")
-    }
+  stop_counting_after(
+    caller.id,
+    () => members.new_password(request, caller, current, new, database, (draft, member) => {
+      // `current` has been checked by now, so a wrong one has got 403. Failing undoes the change.
+      if is_unchanged {
+        refusal = error.bad_request("must differ from the current password", code: "bad_password")
+        fail error.with_field(refusal, "new_password")
+      }
 
-    // Restoring a backup undoes this, so the operator needs to know that it was done.
-    draft.tx.log_after_commit("accounts: {member.id} changed their password")
-    member.to_response()
-  })
+      // Restoring a backup undoes this, so the operator needs to know that it was done.
+      draft.tx.log_after_commit("accounts: {member.id} changed their password")
+      member.to_response()
+    }),
+  )
 }
 
 data PasswordForm is http.Form { password: Text, new_password: Text }
@@ -81,5 +92,7 @@ fn repeats_password(body: http.Body, form: http.Later<PasswordForm>) -> Bool {
 // Ten minutes after logging in, a member has to send their password to do this.
 fn leave(caller: SignedIn<Text>, request: Request) -> Response {
   password = account.password_if_sent(request)
-  members.delete_account(request, caller, password, database, password_grace: 600s)
+  response = members.delete_account(request, caller, password, database, password_grace: 600s)
+  open_requests.forget(caller.id)
+  response
 }

@@ -7,6 +7,7 @@ import server/api_keys
 import server/http { Request, Response, SignedIn }
 import server/members
 import server/verbs { Verbs }
+import ./open_requests { stop_counting_after }
 import ./state { database }
 
 const max_keys = 1_000
@@ -40,11 +41,11 @@ fn list(caller: SignedIn<Text>) -> KeyList {
 }
 
 fn revoke(caller: SignedIn<Text>, request: Request, id: Str) -> Response {
-  database.write(request, caller, (_, tx) => {
+  stop_counting_after(caller.id, () => database.write(request, caller, (_, tx) => {
     api_keys.revoke(edit tx, :member(tx.caller_id), id)
 
     // Restoring a backup brings the key back, so the operator needs to know that it was revoked.
     tx.log_after_commit("keys: {tx.caller_id} revoked {id}")
     http.empty(204)
-  })
+  }))
 }

@@ -15,6 +15,7 @@ import ./accounts
 import ./download
 import ./key_routes
 import ./label_routes
+import ./open_requests
 import ./rule_routes
 import ./state { database }
 import ./vocabulary_routes
@@ -39,7 +40,7 @@ fn add_routes(edit router: http.Router<Text>) {
 }
 
 fn sign_in(request: http.SignInRequest) -> auth.SignIn<Text> {
-  members.identify_caller(request, database.members())
+  open_requests.counted(request, members.identify_caller(request, database.members()))
 }
 
 // HOSTS lists the names that the server answers to, and DATA is the folder for its data.
@@ -49,7 +50,11 @@ fn main() {
   port = settings.port("PORT") else 8080
 
   // There are no `logged_params`, since a caller can put anything in a path, even a secret.
-  http_config = http.Config { max_body: 65_536, calls_per_tenant: 128 }
+  http_config = http.Config {
+    max_body: 65_536,
+    body_timeout: open_requests.body_timeout,
+    calls_per_tenant: open_requests.smallest_limit,
+  }
 
   // Check the settings first, since opening the data may upgrade it, and that can't be undone.
   http_config.validate(host)

@@ -1535,13 +1535,15 @@ fn set_up_vav(name: Str) -> TestClient {
 }
 
 // Runs `meanwhile` while the leaver has 128 requests open to each path. Each gets a byte of its
-// body every 5 s, and is opened again when it ends, for as long as the leaver is signed in.
+// body every 5 s, and is opened again when it ends, for a minute or until it gets 401.
 fn while_holding_open(leaver: TestClient, paths: [Text], meanwhile: fn()) {
   slow = leaver.with_slow_body(500s).with_timeout(10m)
-  tasks.cancel_when(
+  until = Clock.monotonic() + 1m
+  _ = tasks.all(
     () => tasks.each_index(128 * paths.size, index => {
       while slow.post(paths[index % paths.size], " ".repeat(100)).end is not :status(401) {
-        if tasks.sleep(1s) is not :woke { return }
+        if Clock.monotonic() > until { return }
+        wait(1s)
       }
     }),
     () => {
@@ -1586,6 +1588,31 @@ test "a session that holds its requests open can't block a change of password, o
       wait(30s)
       expect client_of(changed).get("/rules").status() == 200
     })
+  })
+}
+
+test "a body that takes over 25 s gets 408, on any route" {
+  with_server(() => {
+    slow = sign_up("ann").with_slow_body(27s)
+    expect slow.post(each("/batches", "/password", "/login"), " ".repeat(100)).status() == 408
+  })
+}
+
+test "more keys and logins don't let a tenant keep more bodies open" {
+  with_server(() => {
+    ann = sign_up("ann")
+    replies = tasks.map_index(8, turn => {
+      wait(1s * turn)
+      (gateway, _) = add_gateway(log_in("ann"), "gateway{turn}")
+      tasks.map_index(100, _ => submit(gateway.with_slow_body(20s), ["VAV7 Flow"]).status())
+    })
+
+    expect replies.flat_map(statuses => statuses).count(status => status == 200) == 128
+    expect replies.flat_map(statuses => statuses).count(status => status == 429) == 800 - 128
+
+    slow = ann.with_slow_body(20s)
+    changes = tasks.map_index(10, _ => slow.post("/password", `{"password":"ann password"}`))
+    expect changes.map(reply => reply.status()).sorted() == List.filled(8, 400) + [429, 429]
   })
 }
 
