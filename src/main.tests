@@ -1349,6 +1349,21 @@ test "an old session needs the password to create a key or delete the account" {
   })
 }
 
+test "just after joining, a wrong password can't create a key or delete the account" {
+  with_server(() => {
+    ann = sign_up("ann")
+    _ = put_rule(ann, "vav", 10, `vav {n:number} {p}`, `vav{n}/{p}`)
+    expect ann.call("DELETE", "/me", `{"password":"not the password"}`).status() == 403
+    expect ann.post("/keys", `{"label":"roof","password":"not the password"}`).status() == 403
+    expect ann.get("/rules").int_at("rules.size") == 1 and ann.get("/keys").int_at("keys.size") == 0
+
+    expect ann.post("/keys", `{"label":"roof","password":"ann password"}`).status() == 201
+    expect ann.post("/keys", `{"label":"roof"}`).status() == 201
+    expect ann.call("DELETE", "/me", `{"password":"ann password"}`).status() == 204
+    expect sign_up("bo").delete("/me").status() == 204
+  })
+}
+
 fn try_password(name: Str, password: Str) -> Reply {
   anonymous().post("/login", json.object().put("name", name).put("password", password).finish())
 }
