@@ -4,6 +4,7 @@
 import cores
 import settings
 import system
+import server/api_keys
 import server/auth
 import server/config
 import server/http
@@ -28,6 +29,15 @@ claim never uses private_rows.read_as except [
   access.writer_for,
   state.State.rules,
 ]
+
+// The library skips a password's check during its grace, so one that's sent never gets any.
+claim before members.delete_account<saved_state.Database<state.State>>(_, _, password, _, grace) {
+  password is none or grace == 0s
+}
+
+claim before api_keys.create<state.State>(_, _, password, _, _, grace, _, _, _, _, _, _) {
+  password is none or grace == 0s
+}
 
 fn add_routes(edit router: http.Router<Text>) {
   accounts.add_routes(edit router)

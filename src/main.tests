@@ -1364,6 +1364,51 @@ test "just after joining, a wrong password can't create a key or delete the acco
   })
 }
 
+// Each route that takes a password, with the rest of a body that it would accept.
+const password_routes: [(Str, Str, Str)] = [
+  ("DELETE", "/me", ""),
+  ("POST", "/keys", `"label":"roof",`),
+  ("POST", "/password", `"new_password":"a fresh secret",`),
+]
+
+test "on any route and at any age of the session, a wrong password changes nothing" {
+  with_server(() => {
+    ann = sign_up("ann")
+    wait(each(0s, 9m, 11m))
+    (method, path, rest) = password_routes[each(0..password_routes.size)]
+    (password, status) = each(
+      (`"Ann password"`, 403),
+      (`"ann password\u0000"`, 403),
+      (`""`, 403),
+      (json.quote("x".repeat(5_000)), 403),
+      ("12345678", 400),
+      ("false", 400),
+      (`["ann password"]`, 400),
+    )
+    before = stored_rows()
+    expect ann.call(method, path, "\{{rest}\"password\":{password}}").status() == status
+    expect stored_rows() == before
+  })
+}
+
+test "a wrong password can't delete the account, however it's sent" {
+  with_server(() => {
+    (media_type, body) = each(
+      ("text/plain", `{"password":"wrong"}`),
+      ("application/x-www-form-urlencoded", `{"password":"wrong"}`),
+      ("application/x-www-form-urlencoded", "password=wrong"),
+      ("application/x-www-form-urlencoded", "password="),
+      (
+        "multipart/form-data; boundary=edge",
+        "--edge\r\nContent-Disposition: form-data; name=\"password\"\r\n\r\nwrong\r\n--edge--\r\n",
+      ),
+    )
+    ann = sign_up("ann")
+    reply = ann.with_header("content-type", media_type).call_with_bytes("DELETE", "/me", body)
+    expect reply.status() == 403 and ann.get("/rules").status() == 200
+  })
+}
+
 fn try_password(name: Str, password: Str) -> Reply {
   anonymous().post("/login", json.object().put("name", name).put("password", password).finish())
 }
