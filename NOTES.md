@@ -19,10 +19,12 @@ None.
 13. Every identifier begins with my prefix and a slash, if I have one. With none, it's just what its rule builds.
 14. My prefix never changes which labels are mapped, or the rules that a result names.
 15. I can always shut out a leaver's keys and sessions. Requests that one session holds open never block another's change of password, and within 30 s of my ending a key or session, its requests stop counting against my other callers. My open requests stay bounded.
+16. A password that I send to create a key, delete my account or change my password is always checked, and a request with a wrong one changes nothing.
 
 ## Other rules
 - A tenant is one account, which anyone can create, and its engineers share that login. Whoever knows the password can change it, and a lost one can't be reset.
 - A change of password gets 403 if the current one is wrong, 400 if either is missing or the new one isn't allowed, and 401 with a gateway's key. After five wrong ones, it may be tried only once every 30 s.
+- A `password` that's `null` counts as left out, and any other that isn't text gets 400. A route that takes no body, such as `POST /logout`, doesn't read one.
 - A new password that equals the current one isn't allowed, even with its accents encoded another way. That's only said once the current one has been checked.
 - Tied rules that build the same identifier map the label.
 - Punctuation and leading zeros are ignored, in labels and patterns alike.

@@ -7,6 +7,7 @@ import server/http { Anyone, NoLimit, Request, Response, SignedIn }
 import server/members
 import server/verbs { Verbs }
 import ./open_requests { stop_counting_after }
+import ./passwords { grace_for }
 import ./state { database, State }
 
 pub fn add_routes(edit router: http.Router<Text>) {
@@ -90,9 +91,20 @@ fn repeats_password(body: http.Body, form: http.Later<PasswordForm>) -> Bool {
 }
 
 // Ten minutes after logging in, a member has to send their password to do this.
-fn leave(caller: SignedIn<Text>, request: Request) -> Response {
+fn leave(caller: SignedIn<Text>, request: Request, body: http.Body) -> Response {
   password = account.password_if_sent(request)
-  response = members.delete_account(request, caller, password, database, password_grace: 600s)
+
+  // That takes a password that isn't text, such as 12345678, for one that was left out.
+  if password is none and has_json_password(body) {
+    fail error.with_field(error.bad_request("must be a string"), "password")
+  }
+
+  response = members.delete_account(request, caller, password, database, grace_for(password))
   open_requests.forget(caller.id)
   response
+}
+
+fn has_json_password(body: http.Body) -> Bool {
+  sent = json.parse(body.bytes) catch _ { return false }
+  sent.at("password").has_value()
 }

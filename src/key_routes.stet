@@ -8,6 +8,7 @@ import server/http { Request, Response, SignedIn }
 import server/members
 import server/verbs { Verbs }
 import ./open_requests { stop_counting_after }
+import ./passwords { grace_for }
 import ./state { database }
 
 const max_keys = 1_000
@@ -28,7 +29,7 @@ fn create(caller: SignedIn<Text>, request: Request, new: NewKey) -> Response {
     new.password,
     new.label,
     database,
-    password_grace: 600s,
+    grace_for(new.password),
     (_, _, key) => http.json_of(201, key),
     max_keys: max_keys,
   )
