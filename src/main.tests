@@ -1676,6 +1676,31 @@ test "more keys and logins don't let a tenant keep more bodies open" {
   })
 }
 
+test "a session that keeps guessing, on any route, can't block another's change of password" {
+  with_server(() => {
+    leaver = sign_up("ann")
+    (method, path, rest) = password_routes[each(0..password_routes.size)]
+    owner_comes = Clock.monotonic() + each(500ms, 4s, 20s, 31s, 5m)
+    (_, changed) = tasks.all(
+      () => tasks.each_index(4, _ => {
+        while Clock.monotonic() < owner_comes + 1m {
+          if leaver.call(method, path, "\{{rest}\"password\":\"a guess\"}").status() == 401 {
+            return
+          }
+
+          wait(1s)
+        }
+      }),
+      () => {
+        wait(owner_comes - Clock.monotonic())
+        change_password(log_in("ann").with_timeout(15s), "ann password", "a fresh secret")
+      },
+    )
+
+    expect changed.status() == 200
+  })
+}
+
 test "a change of password is logged, but neither password is logged or saved" {
   with_server(() => {
     since = checkpoint()
