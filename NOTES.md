@@ -1,7 +1,7 @@
 # Notes
 
 ## Open questions
-None.
+- Should a leaver who still knows the password be held off too? One session can't block a change of password, by open requests or by guessing. But several that guess together can use up the tenant's tries, and whoever knows the password can log in again, or change it first. Only a login for each engineer would stop that.
 
 ## What must always hold
 1. If my best-ranked rules for a label build different identifiers, the label is refused, and the refusal names them.
@@ -23,7 +23,8 @@ None.
 
 ## Other rules
 - A tenant is one account, which anyone can create, and its engineers share that login. Whoever knows the password can change it, and a lost one can't be reset.
-- A change of password gets 403 if the current one is wrong, 400 if either is missing or the new one isn't allowed, and 401 with a gateway's key. After five wrong ones, it may be tried only once every 30 s.
+- A change of password gets 403 if the current one is wrong, 400 if either is missing or the new one isn't allowed, and 401 with a gateway's key.
+- A session may send nine wrong passwords, to any of the routes that take one, and then gets 429 for all but one password every 30 s. A tenant's passwords are checked one at a time, more slowly after five wrong ones, and only once every 30 s after ten.
 - A `password` that's `null` counts as left out, and any other that isn't text gets 400. A route that takes no body, such as `POST /logout`, doesn't read one.
 - A new password that equals the current one isn't allowed, even with its accents encoded another way. That's only said once the current one has been checked.
 - Tied rules that build the same identifier map the label.

@@ -7,7 +7,7 @@ import server/http { Anyone, NoLimit, Request, Response, SignedIn }
 import server/members
 import server/verbs { Verbs }
 import ./open_requests { stop_counting_after }
-import ./passwords { grace_for }
+import ./passwords { grace_for, in_turn }
 import ./state { database, State }
 
 pub fn add_routes(edit router: http.Router<Text>) {
@@ -56,9 +56,8 @@ fn change_password(
   current = account.password_in(request)
   new = account.password_in(request, "new_password")
   is_unchanged = repeats_password(body, form)
-  stop_counting_after(
-    caller.id,
-    () => members.new_password(request, caller, current, new, database, (draft, member) => {
+  in_turn(caller, current, () => stop_counting_after(caller.id, () => {
+    members.new_password(request, caller, current, new, database, (draft, member) => {
       // `current` has been checked by now, so a wrong one has got 403. Failing undoes the change.
       if is_unchanged {
         refusal = error.bad_request("must differ from the current password", code: "bad_password")
@@ -68,8 +67,8 @@ fn change_password(
       // Restoring a backup undoes this, so the operator needs to know that it was done.
       draft.tx.log_after_commit("accounts: {member.id} changed their password")
       member.to_response()
-    }),
-  )
+    })
+  }))
 }
 
 data PasswordForm is http.Form { password: Text, new_password: Text }
@@ -99,7 +98,10 @@ fn leave(caller: SignedIn<Text>, request: Request, body: http.Body) -> Response 
     fail error.with_field(error.bad_request("must be a string"), "password")
   }
 
-  response = members.delete_account(request, caller, password, database, grace_for(password))
+  response = in_turn(caller, password, () => {
+    members.delete_account(request, caller, password, database, grace_for(password))
+  })
+
   open_requests.forget(caller.id)
   response
 }

@@ -8,7 +8,7 @@ import server/http { Request, Response, SignedIn }
 import server/members
 import server/verbs { Verbs }
 import ./open_requests { stop_counting_after }
-import ./passwords { grace_for }
+import ./passwords { grace_for, in_turn }
 import ./state { database }
 
 const max_keys = 1_000
@@ -23,15 +23,19 @@ data NewKey is Json { label: Text, password: account.Password? }
 
 // A key outlasts its session. So ten minutes after logging in, this takes the password too.
 fn create(caller: SignedIn<Text>, request: Request, new: NewKey) -> Response {
-  api_keys.create(
-    request,
+  in_turn(
     caller,
     new.password,
-    new.label,
-    database,
-    grace_for(new.password),
-    (_, _, key) => http.json_of(201, key),
-    max_keys: max_keys,
+    () => api_keys.create(
+      request,
+      caller,
+      new.password,
+      new.label,
+      database,
+      grace_for(new.password),
+      (_, _, key) => http.json_of(201, key),
+      max_keys: max_keys,
+    ),
   )
 }
 

@@ -1701,6 +1701,20 @@ test "a session that keeps guessing, on any route, can't block another's change 
   })
 }
 
+test "a session gets nine wrong passwords and then one every 30 s, and right ones don't count" {
+  with_server(() => {
+    ann = sign_up("ann")
+    right = `{"label":"roof","password":"ann password"}`
+    expect tasks.map_index(20, _ => ann.post("/keys", right).status()) == List.filled(20, 201)
+
+    guesses = List.filled_by(10, _ => change_password(ann, "a guess", "a fresh secret").status())
+    expect guesses == List.filled(9, 403) + [429]
+    expect ann.post("/keys", `{"label":"roof"}`).status() == 201
+    wait(30s)
+    expect change_password(ann, "ann password", "a fresh secret").status() == 200
+  })
+}
+
 test "a change of password is logged, but neither password is logged or saved" {
   with_server(() => {
     since = checkpoint()
