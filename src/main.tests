@@ -875,6 +875,47 @@ test "padding and dashes don't change a label's identifier, and it's listed as i
   })
 }
 
+// Returns a new tenant at revision 1.
+fn set_up_vav(name: Str) -> TestClient {
+  tenant = sign_up(name)
+  expect put_rule(tenant, "vav", 10, `vav {n:number} {p}`, `vav{n}/{p}`).status() == 201
+  tenant
+}
+
+test "invisible characters don't change a label's identifier, and it's listed as it was spelled" {
+  with_server(() => {
+    ann = set_up_vav("ann")
+    (label, identifier) = each(
+      ("VAV7 Flow\u{200e}", "vav7/flow"),
+      ("VAV7 Fl\u{ad}ow", "vav7/flow"),
+      ("\u{202a}VAV7 Flow\u{202c}", "vav7/flow"),
+      ("VAV7\u{200b}Flow", "vav7/flow"),
+      ("VAV1\u{200e}2 Flow", "vav12/flow"),
+      ("VAV7 Flow°", "vav7/flow_b0_"),
+    )
+    expect answer_for(ann, label) == identifier
+    listed = ann.get("/labels")
+    expect listed.text_at("labels.0.label") == label
+    expect listed.text_at("labels.0.identifier") == identifier
+  })
+}
+
+test "invisible characters aren't a word, don't tell spellings apart, and count toward limits" {
+  with_server(() => {
+    ann = set_up_vav("ann")
+    overlong = "a" + "\u{200e}".repeat(85)
+    for text in ["\u{200e}", overlong] {
+      expect put_rule(ann, "other", 0, text, "x").status() == 400
+      expect put_vocabulary(ann, "v", json.object().put("x", [text]).finish()).status() == 400
+    }
+
+    expect put_vocabulary(ann, "v", `{"supply":["SAT"],"saturation":["S\u00adAT"]}`).status() == 400
+    expect put_rule(ann, "other", 0, "\{n\u{200e}}", "x").status() == 400
+    expect put_rule(ann, "other", 0, "x", "x\u{200e}").status() == 400
+    expect answer_for(ann, overlong) == "too_long" and revision_of(ann) == 1
+  })
+}
+
 test "a batch that's refused leaves none of its labels behind" {
   with_server(() => {
     ann = sign_up("ann")
@@ -1351,8 +1392,7 @@ test "an old session needs the password to create a key or delete the account" {
 
 test "just after joining, a wrong password can't create a key or delete the account" {
   with_server(() => {
-    ann = sign_up("ann")
-    _ = put_rule(ann, "vav", 10, `vav {n:number} {p}`, `vav{n}/{p}`)
+    ann = set_up_vav("ann")
     expect ann.call("DELETE", "/me", `{"password":"not the password"}`).status() == 403
     expect ann.post("/keys", `{"label":"roof","password":"not the password"}`).status() == 403
     expect ann.get("/rules").int_at("rules.size") == 1 and ann.get("/keys").int_at("keys.size") == 0
@@ -1585,13 +1625,6 @@ test "whatever fails, the password, the sessions and the keys end together or no
     expect try_password("ann", "ann password").status() == expected
     for client in [ann, gateway] { expect submit(client, []).status() == expected }
   })
-}
-
-// Returns a new tenant at revision 1.
-fn set_up_vav(name: Str) -> TestClient {
-  tenant = sign_up(name)
-  expect put_rule(tenant, "vav", 10, `vav {n:number} {p}`, `vav{n}/{p}`).status() == 201
-  tenant
 }
 
 // Runs `meanwhile` while the leaver has 128 requests open to each path. Each gets a byte of its
