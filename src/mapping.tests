@@ -70,6 +70,27 @@ test "however a label and a pattern are padded or joined, the sensor has one ide
   expect map_label(padded, "{b}VAV{b}7{b}{name}{b}{b}") == map_label(plain, "VAV 7 {name}")
 }
 
+// Returns the text with a soft hyphen before the byte that's chosen, or at its end.
+fn marked(text: Str, choice: u8) -> Text {
+  at = choice % (text.size + 1)
+  "{text[..at]}\u{ad}{text[at..]}"
+}
+
+test "an invisible character in a label, a spelling or a pattern's text changes no result" (
+  in_label: u8,
+  in_spelling: u8,
+  in_pattern: u8,
+) {
+  var book = Rulebook()
+  var terms = Terms()
+  terms["co2"] = [marked("CO 02 level", in_spelling)]
+  book.put_vocabulary("v", Frozen.of(Vocabulary(terms)))
+  pattern = marked("* bldg 010 vav", in_pattern) + `{n:number} {p:@v}`
+  book.put("vav", Rule(Definition { rank: 0, pattern, template: `vav{n}/{p}` }))
+  expect map_label(book, marked("Bldg10 VAV-012 CO2 Level", in_label))
+    == :mapped(identifier: "vav12/co2", rules: ["vav"])
+}
+
 type Few = Int where 0 <= it <= 2
 
 test "the order in which rules were written makes no difference" (choices: List<(Few, Few, Few)>) {

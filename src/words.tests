@@ -41,6 +41,38 @@ test "of all characters, just those that README.md lists separate words as a spa
   }
 }
 
+fn is_listed_invisible(char: Char) -> Bool {
+  Int(char) is 0xad | 0x34f | 0x61c | 0x200c..=0x200f | 0x202a..=0x202e
+    or Int(char) is 0x2060..=0x2069 | 0xfe00..=0xfe0f
+}
+
+test "of all characters, just those that README.md lists are read as if they weren't there" {
+  set_time_limit(120s)
+  for code in 0..=0x10_ffff {
+    char = Char.of(u32(code)) else continue
+    expect (split("{char}x{char}y 1{char}2") == ["xy", "12"]) == is_listed_invisible(char)
+  }
+}
+
+// Joining these makes numbers with leading zeros, accented letters and a Hangul syllable.
+const joining_pieces = ["a", "E", "0", "1", " ", "\u{301}", "\u{323}", "Σ", "\u{1100}", "\u{1161}"]
+
+test "wherever invisible characters are added, a label's words stay the same" (
+  start: Text,
+  choices: List<(u8, List<u8>)>,
+) {
+  invisible =
+    List.filled_by(0x1_0000, code => Char.of(u32(code)) else ' ').filter(is_listed_invisible)
+  var plain = copy start, marked = copy start
+  for (piece, added) in choices {
+    for choice in added { marked.push_char(invisible[choice % invisible.size]) }
+    plain.add(joining_pieces[piece % joining_pieces.size])
+    marked.add(joining_pieces[piece % joining_pieces.size])
+  }
+
+  expect split(marked) == split(plain)
+}
+
 test "each ASCII character separates words, or is a part of one, as README.md says" {
   for code in 0..128 {
     char = Char(u8(code))
