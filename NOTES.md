@@ -20,6 +20,7 @@
 14. My prefix never changes which labels are mapped, or the rules that a result names.
 15. I can always shut out a leaver's keys and sessions. Requests that one session holds open never block another's change of password, and within 30 s of my ending a key or session, its requests stop counting against my other callers. My open requests stay bounded.
 16. A password that I send to create a key, delete my account or change my password is always checked, and a request with a wrong one changes nothing.
+17. Adding the invisible characters that README.md lists to a label never changes its result, while it fits in 255 bytes.
 
 ## Other rules
 - A tenant is one account, which anyone can create, and its engineers share that login. Whoever knows the password can change it, and a lost one can't be reset.
@@ -29,7 +30,7 @@
 - A new password that equals the current one isn't allowed, even with its accents encoded another way. That's only said once the current one has been checked.
 - Tied rules that build the same identifier map the label.
 - Punctuation and leading zeros are ignored, in labels and patterns alike.
-- A rule that was saved before control characters and dashes separated words is read as if it had spaces there, at the same revision. If that leaves its pattern empty, it matches the labels that have no words, though such a pattern is refused when it's written.
+- Rules and vocabularies that an earlier release saved are split into words in today's way, at the same revision. If that leaves a pattern empty, it matches the labels that have no words. If it leaves a spelling without words, or gives spellings of different terms the same words, those match nothing, but still count toward the depth and the limits. Any of these is refused when it's written.
 - A pattern gets 400, and not 409, if what follows its `@` couldn't be a vocabulary's name.
 - A vocabulary that's malformed gets 400, even if it's also over a limit. So does one that lists a term twice.
 - A vocabulary that's being replaced doesn't count toward the limits on its replacement.

@@ -32,6 +32,21 @@ fn split_again(part: Part) -> List<Part> {
 
 // Fails with a Mistake.
 pub fn parse(source: Str) -> Pattern {
+  parts = parse_parts(source)
+  if parts.is_empty() {
+    fail Mistake { message: "needs a word, a placeholder or a *" }
+  }
+
+  Pattern { parts }
+}
+
+// Reads a pattern that an earlier release accepted. It may now have no parts, and then matches the
+// labels that have no words.
+pub fn parse_saved(source: Str) -> Pattern? {
+  Pattern { parts: parse_parts(source) catch _ { return none } }
+}
+
+fn parse_parts(source: Str) -> List<Part> {
   var parts = List<Part>(), names = Set<Text>()
   for piece in placeholders.scan(source) {
     match piece {
@@ -47,11 +62,7 @@ pub fn parse(source: Str) -> Pattern {
     }
   }
 
-  if parts.is_empty() {
-    fail Mistake { message: "needs a word, a placeholder or a *" }
-  }
-
-  Pattern { parts }
+  parts
 }
 
 fn parse_capture(inside: Str) -> Capture {

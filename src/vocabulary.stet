@@ -21,7 +21,7 @@ pub type Name = Text where it.size <= 64 and words.is_segment(it)
 // Each term with its spellings, as their author wrote them.
 pub type Terms = Map<Text, List<Text>>
 
-// Looking up is by words, so like a pattern's, these need a new version if `words.split` changes.
+// Looking up is by words, so like a rule, this needs a new version if `words.split` changes.
 pub type Vocabulary {
   pub readonly terms: Terms,
   pub readonly spelling_count: Size,
@@ -36,8 +36,50 @@ pub type Vocabulary {
   claim @depth >= 1
   claim every _, term in @meanings { depth_of(term) <= @depth }
 
-pub Vocabulary is store.Row
 pub Vocabulary is Equal
+
+pub Vocabulary is store.Row {
+  version = 2
+
+  // A spelling may now have no words, or the same ones as another term's. It then means nothing.
+  fn upgrade(take old: VocabularyV1) -> Vocabulary {
+    _ = old.meanings
+    _ = old.longest
+    var meanings = Map<Text, Term>(), longest = Map<Word, Size>(), unclear = Set<Text>()
+    for text, sources in old.terms {
+      term = Term.of(text) else panic("VocabularyV1 has tested this")
+      for source in sources {
+        spelling = words.split(source)
+        first = spelling.first() else continue
+        key = phrase_of(spelling)
+        if meanings.put(key, term) is some(other) and other != term { _ = unclear.add(key) }
+        longest[first] = max(longest.get(first) else 0, spelling.size)
+      }
+    }
+
+    meanings.retain((key, _) => not unclear.has(key))
+    Vocabulary {
+      terms: old.terms,
+      spelling_count: old.spelling_count,
+      depth: old.depth,
+      meanings,
+      longest,
+    }
+  }
+}
+
+// In this version, invisible characters were parts of words.
+data VocabularyV1 {
+  terms: Terms,
+  spelling_count: Size,
+  depth: Size,
+  meanings: Map<Text, Term>,
+  longest: Map<Word, Size>,
+}
+  where depth >= 1
+    and terms.all((text, _) => Term.of(text) is some(term) and depth_of(term) <= depth)
+
+pub VocabularyV1 is store.Row
 
 // A tenant's vocabularies. Each request copies their rulebook, and these are shared by the copies.
 pub type Vocabularies = Map<Name, Frozen<Vocabulary>>

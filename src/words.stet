@@ -18,7 +18,6 @@ type CharKind = separator | digit | other
 
 const separators = ascii_set(`-_.,:;/\|#()[]{}*`)
 
-// Patterns are saved as words, so changing this takes a new version of Pattern.
 fn is_separator(char: Char) -> Bool {
   match Int(char) {
     0..=0x1f | 0x7f => true           // control characters
@@ -28,6 +27,25 @@ fn is_separator(char: Char) -> Bool {
   }
 }
 
+fn is_invisible(char: Char) -> Bool {
+  match Int(char) {
+    0xad | 0x34f | 0x200c | 0x200d => true             // the soft hyphen and joiners
+    0x61c | 0x200e | 0x200f | 0x202a..=0x202e => true  // marks of direction
+    0x2060..=0x2069 => true                            // the word joiner, operators and isolates
+    0xfe00..=0xfe0f => true                            // variation selectors
+    else => false
+  }
+}
+
+fn without_invisible(text: Str) -> Text {
+  var visible = ""
+  for char in text.chars {
+    if not is_invisible(char) { visible.push_char(char) }
+  }
+
+  visible
+}
+
 fn kind_of(char: Char) -> CharKind {
   if is_separator(char) { return :separator }
 
@@ -35,10 +53,13 @@ fn kind_of(char: Char) -> CharKind {
 }
 
 // A word is a run of digits, or a run of anything else but separators. Case is ignored, and so are
-// a number's leading zeros.
+// a number's leading zeros and invisible characters. Rules and vocabularies are saved as words, so
+// changing this takes new versions of both.
 pub fn split(label: Str) -> List<Word> {
   var words = List<Word>()
-  chars = unicode.name_key(label).char_list()
+
+  // They go first, since one can keep a letter from being joined with its accent.
+  chars = unicode.name_key(without_invisible(label)).char_list()
   for run in chars.chunks_by(kind_of) {
     match kind_of(run[0]) {
       :separator => {}
