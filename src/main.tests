@@ -788,6 +788,32 @@ test "of two gateways that race for the last place, both are answered and one la
   })
 }
 
+test "on a full disk, a batch is answered, and says which labels weren't kept" {
+  with_server(() => {
+    ann = set_up_vav("ann")
+    _ = submit(ann, ["VAV1 Flow"])
+    labels: List<Text> = ["VAV1 Flow", "VAV2 Flow", "Boiler"]
+    known = `{"label":"VAV1 Flow","identifier":"vav1/flow","rules":["vav"]}`
+
+    set_disk_fault(:full)
+    reply = submit(ann, labels)
+    expect reply.status() == 200 and reply.json_at("results.0") == known
+    expect reply.json_at("results.1")
+      == `{"label":"VAV2 Flow","identifier":"vav2/flow","rules":["vav"],"remembered":false}`
+    expect reply.json_at("results.2") == unremembered(refusal("Boiler", "no_match"))
+    expect put_rule(ann, "other", 0, "*", "x").status() == 507
+    expect ann.get("/labels").int_at("labels.size") == 1
+
+    set_disk_fault(:ok)
+    kill()
+    start([])
+    expect ann.get("/labels").int_at("labels.size") == 1
+    again = submit(ann, labels)
+    expect again.status() == 200 and not again.contains("remembered")
+    expect ann.get("/labels").int_at("labels.size") == 3
+  })
+}
+
 type LabelSize = Int where 0 <= it <= 300
 type PaddedLabels = List<(Text, LabelSize)> where it.size <= 6
 
