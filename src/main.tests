@@ -1287,19 +1287,66 @@ fn submit_numbered(client: TestClient, i: Int) -> Reply {
 
 // This runs many times, each with a different fault: a crash, a power loss, a full disk or a failed
 // sync, at each write and sync in turn.
-test "whatever fails, an answered batch is kept, and no batch is kept in part" {
+test "whatever fails, an answered batch is kept unless it says so, and none is kept in part" {
   with_server(() => {
     ann = sign_up("ann")
     replies = simulate(() => tasks.map_index(3, i => submit_numbered(ann, i)))
 
     saved = ann.get("/labels")
     for i, reply in replies {
-      if reply.end is :status(200) { expect saved.contains("first {i}") }
+      expect reply.end is not :status(507)
+      if reply.end is :status(200) {
+        for index, label in ["shared", "first {i}", "second {i}"] {
+          is_marked = reply.json_at("results.{index}").contains("remembered")
+          expect is_marked or saved.contains(label)
+          if is_marked and label != "shared" { expect not saved.contains(label) }
+        }
+      }
+
       expect saved.contains("first {i}") == saved.contains("second {i}")
     }
 
     expect tasks.map_index(3, i => submit_numbered(ann, i)).all(reply => reply.status() == 200)
     expect ann.get("/labels").int_at("labels.size") == 7
+  })
+}
+
+type SmallBatches = List<(Bool, Few, Few)> where it.size <= 6
+
+test "whenever the disk fills or has room again, batches are answered and say what was kept" (
+  batches: SmallBatches,
+) {
+  with_server(() => {
+    (ann, gateway) = set_up_site("ann")
+    var kept = Set<Int>()
+    for (is_full, first, second) in batches {
+      set_disk_fault(if is_full { :full } else { :ok }, optional: true)
+      wait(1m)  // The store takes a while to notice that there's room again.
+      if not is_full { kept.extend([first, second]) }
+
+      units = [first, second]
+      for reply in tasks.map_index(2, _ => submit(gateway, units.map(unit => "AHU{unit} SAT"))) {
+        for index, unit in units {
+          expect reply.json_at("results.{index}")
+            == if kept.has(unit) {
+              ahu_result(unit).finish()
+            } else {
+              unremembered(ahu_result(unit))
+            }
+        }
+      }
+
+      listed = ann.get("/labels")
+      for unit in 0..3 { expect listed.contains("AHU{unit} SAT") == kept.has(unit) }
+    }
+  })
+}
+
+test "a batch still fails if the disk is broken, and not just full" {
+  with_server(() => {
+    (_, gateway) = set_up_site("ann")
+    set_disk_fault(:error)
+    expect submit(gateway, ["AHU1 SAT"]).status() == 503
   })
 }
 
