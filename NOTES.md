@@ -12,7 +12,7 @@
 6. No other tenant sees or changes my rules, vocabularies, prefix or labels, and a gateway's key can only submit labels.
 7. My keys, tokens, rules, vocabularies, prefix and labels never reach the log.
 8. A label's identifier or reason never depends on the other labels in its batch, or on how full my tenant is.
-9. I never have over 100,000 labels, and each answered label is kept unless its result says `"remembered": false`.
+9. I never have over 100,000 labels. A batch never fails for lack of room to remember it, and each answered label is kept unless its result says `"remembered": false`.
 10. Once I've changed my password, the old one and every earlier session and key stop working, also after a restart. Neither password reaches the log.
 11. Whatever I edit, every vocabulary that a rule uses exists, and every rule fits my depth after my prefix, with the deepest term in each place.
 12. A spelling has one meaning in its vocabulary.
@@ -47,10 +47,11 @@
 - A batch gets 503 after 8 s, a page of labels gets 504 after 30 s, and a download after 60 s. It takes hundreds of rules that are far costlier than usual to reach those. With 100,000 labels, a few hundred rules that use vocabularies and have no plain words to tell them apart can reach the last two.
 - One rule with dozens of vocabularies, whose spellings of up to 128 words all overlap, can take 15 ms for a label. A full batch then gets 503, and with about 20 such rules, a batch of even one such label gets 500.
 - Each edit saves all of a tenant's rules and vocabularies again, and other tenants' writes wait for it. That takes about 10 ms with 10,000 ordinary spellings, and 0.2 s with the longest.
+- Once the memory for saved data is full, the server stops any request that needs over about 1/70 of its memory limit, even a batch of known labels. With 128 MB, 1,000 of the longest labels and short identifiers fit. Under 112 MB, logging in and changing the password then get 503.
 - A download gets 507 if it needs over 512 MiB of memory, which takes identifiers of well over 1,000 bytes each.
 - Batches with huge replies, as from such identifiers or 1,000 tied rules, get 500 if together they'd use up the server's memory.
 - The count of a tenant's open requests starts afresh after a revoked key, a login, a logout or a change of password, but at most once in 25 s. Earlier requests go on uncounted until they end, which for a reply that's read slowly is only forced if the server is full. If a session just expires, such a reply counts until the next of those.
 - A slow page of labels may get 429, if its tenant is already waiting for several.
 - The log says who called which route that writes, without the path's name or id. It also has the id of each key that's revoked, and of each tenant who changes their password, so that these can be repeated after a backup is restored.
-- A read, or a batch with no new label to keep, that's already under way when its key or session ends may still be answered. Sending it slowly gains about 3 s at most.
+- A read, or a batch with no new label to keep or no room for one, that's already under way when its key or session ends may still be answered. Sending it slowly gains about 3 s at most.
 - Any accepted write of a rule, a vocabulary or the settings raises the revision by one, even if it changes nothing.

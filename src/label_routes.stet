@@ -1,4 +1,5 @@
 // The routes that take a tenant's labels and say what they map to.
+import error
 import format
 import json { Json }
 import server/http { Request, Response, SignedIn }
@@ -7,7 +8,7 @@ import ./access
 import ./mapping { Outcome }
 import ./mapping_cache { Answers }
 import ./rulebook { Rulebook }
-import ./state { database, Label, Sighting }
+import ./state { database, Label, Sighting, State }
 
 // A full batch of 255-byte labels fits in this, even with every byte written as a JSON escape.
 const max_batch_bytes = 2_000_000
@@ -89,11 +90,11 @@ fn submit_batch(caller: SignedIn<Text>, batch: Batch) -> BatchResults {
     }
   }
 
-  // A result is marked just when `record_labels` didn't keep its label. That's only skipped if
-  // every label that isn't too long was already known.
-  claim before access.Viewer.record_labels(_, _, labels, _) { labels == batch.labels }
+  // A result is marked just when `remember` didn't keep its label. That's only skipped if every
+  // label that isn't too long was already known.
+  claim before remember(asker, labels) { asker.id == caller.id and labels == batch.labels }
   claim if succeeds {
-    (any access.Viewer.record_labels(_, _, _, _) returned kept { marks_left_out(result, kept) })
+    (any remember(_, _) returned kept { marks_left_out(result, kept) })
       or (marks_left_out(result, batch.labels.map(label => label.size <= 255))
         and any mapping_cache.map_labels(asker, saved, _) returned _ {
           every label in batch.labels { label.size > 255 or asker.has_label(saved, label) }
@@ -110,9 +111,7 @@ fn submit_batch(caller: SignedIn<Text>, batch: Batch) -> BatchResults {
 
   // Most batches only repeat known labels, and those needn't wait for the disk.
   kept = if has_new_labels {
-    database.change(caller, (state, tx) => {
-      access.writer_for(tx).record_labels(edit state, batch.labels, tx.now)
-    })
+    remember(caller, batch.labels)
   } else {
     batch.labels.map(text => Label.of(text) is not none)
   }
@@ -126,6 +125,32 @@ fn submit_batch(caller: SignedIn<Text>, batch: Batch) -> BatchResults {
   }
 
   BatchResults { revision, results }
+}
+
+// Keeps the new labels that there's room for, and returns whether each label is now known.
+fn remember(caller: SignedIn<Text>, labels: [Text]) -> List<Bool> {
+  claim never fails error.Error { status: 507, .. }
+  claim before access.Viewer.record_labels(_, _, recorded, _) { recorded == labels }
+
+  // If the change wasn't saved, the answer says which labels were known without it.
+  claim if succeeds {
+    (any access.Viewer.record_labels(_, _, _, _) returned kept { result == kept })
+      or any known_labels(asker, _, asked) returned known {
+        asker.tenant() == caller.id and asked == labels and result == known
+      }
+  }
+
+  database.change(caller, (state, tx) => {
+    access.writer_for(tx).record_labels(edit state, labels, tx.now)
+  }) catch error.Error { status: 507, .. } {
+    known_labels(access.viewer_for(caller), database.state(), labels)
+  }
+}
+
+fn known_labels(viewer: access.Viewer, state: State, labels: [Text]) -> List<Bool> {
+  claim result == labels.map(label => label.size <= 255 and viewer.has_label(state, label))
+
+  labels.map(text => Label.of(text) is some(label) and viewer.has_label(state, label))
 }
 
 type PageSize = Int where 1 <= it <= 1_000

@@ -60,7 +60,7 @@ try:
     server.kill()
     server.wait()
     shutil.rmtree("data")
-    os.environ["STET_MEMORY"] = "64M"
+    os.environ["STET_MEMORY"] = "128M"  # Once it's full, a request gets 1.8 MB, which 1,000 of the longest labels fit in.
     server = start()
     ann = set_up()
     fill([join(f"filler{n}") for n in range(4)])
