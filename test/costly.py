@@ -1,5 +1,5 @@
 #!/usr/bin/env python3
-# Sends batches under rules that take about 15 ms each for one label.
+# However costly a tenant's batches are, each gets 200, or 503 after 8 s, and other tenants are served.
 import itertools
 import os
 import string
@@ -17,6 +17,7 @@ def long_label():
 
 
 def set_up_costly(name, rule_count):
+    """Each of its rules takes about 15 ms for a long label."""
     tenant = join(name)
     call(tenant, "PUT", "/vocabularies/v", {"terms": {"t": [" ".join("a" * n) for n in range(1, 129)]}}, 201)
     pattern = "".join(f"{{{each}:@v}}" for each in string.ascii_lowercase + string.digits)
@@ -35,7 +36,7 @@ def check_answered(tenant):
 
 
 def check_others_are_served(other, seconds, costly_batches):
-    """Keeps each of the batches open, as a token and a function that makes its labels."""
+    """Keeps each of the batches open. One is a token, and a function that makes its labels."""
     until = time.monotonic() + seconds
 
     def keep_open(token, make_labels):
@@ -64,5 +65,22 @@ try:
     put_rule(bob, "vav", "vav {n:number} {p}", "vav{n}/{p}")
     check_answered(ann)
     check_others_are_served(bob, 15, [(ann, lambda: [long_label()])] * 100)
+
+    # One label is too costly by itself, several batches wait for that same label, or a batch has
+    # many that are each quick enough. They come from several tenants, sessions and keys.
+    cyd, dee, shared = set_up_costly("cyd", 1000), set_up_costly("dee", 3), long_label()
+    keys = [call(cyd, "POST", "/keys", {"label": "gateway"}, 201)["key"] for _ in range(30)]
+    check_others_are_served(
+        bob,
+        4,
+        [(key, lambda: ["ordinary", long_label()]) for key in keys]
+        + [(cyd, lambda: [shared])] * 10
+        + [(dee, lambda: [long_label() for _ in range(1000)])] * 10,
+    )
+
+    # It's the reply that's costly, since each label's identifier has 85,000 bytes.
+    eve = join("eve")
+    put_rule(eve, "long", "{w}", "{w}" * 85)
+    check_others_are_served(bob, 2, [(eve, lambda: ["!" * 250] * 1000)] * 4)
 finally:
     server.kill()
