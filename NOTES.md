@@ -45,7 +45,7 @@
 - Asking to forget a label of over 255 bytes gets 400, and forgets none of the others.
 - A batch is mapped under the rules as they were when it began. A repeat is mapped again under the current ones, even if it has the same idempotency key.
 - A batch gets 503 after 8 s, a page of labels gets 504 after 30 s, and a download after 60 s. It takes hundreds of rules that are far costlier than usual to reach those. With 100,000 labels, a few hundred rules that use vocabularies and have no plain words to tell them apart can reach the last two.
-- One rule with dozens of vocabularies, whose spellings of up to 128 words all overlap, can take 15 ms for a label. A full batch then gets 503, and with about 20 such rules, a batch of even one such label gets 500.
+- One rule with dozens of vocabularies, whose spellings of up to 128 words all overlap, can take 15 ms for a label. A full batch then gets 503, and so may a small one that waits behind its own tenant's costly batches. No batch gets 500 for its computing time, and other tenants' small batches are still answered within about 2 s.
 - Each edit saves all of a tenant's rules and vocabularies again, and other tenants' writes wait for it. That takes about 10 ms with 10,000 ordinary spellings, and 0.2 s with the longest.
 - Once the memory for saved data is full, the server stops any request that needs over about 1/70 of its memory limit, even a batch of known labels. With 128 MB, 1,000 of the longest labels and short identifiers fit. Under 112 MB, logging in and changing the password then get 503.
 - A download gets 507 if it needs over 512 MiB of memory, which takes identifiers of well over 1,000 bytes each.

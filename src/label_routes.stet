@@ -17,8 +17,7 @@ const gateway_options = http.Options {
   // "_" is a session, and "key" is a gateway's key, which no other route takes.
   caller_kinds: ["_", "key"],
   max_body: max_batch_bytes,
-  // A full batch usually takes well under a second. One that's far slower ends here with 503,
-  // before the server's 10 s of CPU time would stop it with 500.
+  // A full batch usually takes well under a second. One that's far slower ends here with 503.
   time_limit: 8s,
   // The reply may name 1,000 tied rules for each of 1,000 labels.
   memory: 512 << 20,
@@ -72,9 +71,16 @@ spec fn marks_left_out(reply: BatchResults, kept: [Bool]) -> Bool {
     == kept.map(is_kept => if is_kept { none } else { some(false) })
 }
 
+fn submit_batch(caller: SignedIn<Text>, request: Request, batch: Batch) -> Response {
+  results = answer_batch(caller, batch)
+
+  // Writing a huge reply can take longer than a request may hold its core.
+  request.run_time_sliced(() => http.json_of(200, results))
+}
+
 // The whole batch is mapped under one revision of the rules. Sending it twice does no harm, so it
 // needs no idempotency key, and a repeat is answered under the rules as they are then.
-fn submit_batch(caller: SignedIn<Text>, batch: Batch) -> BatchResults {
+fn answer_batch(caller: SignedIn<Text>, batch: Batch) -> BatchResults {
   claim before mapping_cache.map_labels(asker, _, labels) {
     asker.tenant() == caller.id and labels == batch.labels
   }

@@ -48,8 +48,10 @@ pub fn map_labels(viewer: Viewer, state: State, labels: [Text]) -> Answers {
 
 // Lets other requests run, and fails if this one is out of time.
 fn give_way() {
-  if not tasks.yield_now() { fail error.unavailable("the batch ran out of time") }
+  if not tasks.yield_now() { fail out_of_time() }
 }
+
+fn out_of_time() -> error.Error { error.unavailable("the batch ran out of time") }
 
 fn outcome_of(tenant: Str, book: Rulebook, text: Str) -> Outcome {
   // An entry's key has all that its outcome depends on, since src/state.stet proves that a tenant
@@ -72,8 +74,25 @@ fn outcome_of(tenant: Str, book: Rulebook, text: Str) -> Outcome {
   // Entries never go stale, so they only end early to make room for others.
   question = Question { tenant, revision: book.revision, label }
   cached.any_answer("outcomes", forever, question, () => {
-    claim succeeds and result == mapping.map_label(book, label)
+    claim if succeeds { result == mapping.map_label(book, label) }
 
-    mapping.map_label(book, label)
+    map_in_slices(book, label)
   })
+}
+
+// One label can take seconds, so other requests run meanwhile, and tenants take turns.
+fn map_in_slices(book: Rulebook, label: Label) -> Outcome {
+  claim if succeeds { result == mapping.map_label(book, label) }
+
+  // It needs no limits but the request's own.
+  tasks.isolated_yielding(
+    tasks.Limits {},
+    forever,
+    () => mapping.map_label(book, label),
+  ) catch stop {
+    fail match stop.reason {
+      :canceled | :cpu | :shutdown => out_of_time()
+      :memory | :panic => error.new(500, "mapping a label was stopped")
+    }
+  }
 }

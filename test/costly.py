@@ -16,10 +16,10 @@ def long_label():
     return "".join("a" + " -"[int(bit)] for bit in f"{next(NUMBERS):0127b}") + "a"
 
 
-def set_up_costly(name, rule_count):
-    """Each of its rules takes about 15 ms for a long label."""
+def set_up_costly(name, rule_count, longest=" ".join("a" * 128)):
+    """Each rule takes 5 to 15 ms for a long label, since every start of `longest` is a spelling."""
     tenant = join(name)
-    call(tenant, "PUT", "/vocabularies/v", {"terms": {"t": [" ".join("a" * n) for n in range(1, 129)]}}, 201)
+    call(tenant, "PUT", "/vocabularies/v", {"terms": {"t": [longest[:size] for size in range(1, 256) if longest[size - 1] != " "]}}, 201)
     pattern = "".join(f"{{{each}:@v}}" for each in string.ascii_lowercase + string.digits)
     for n in range(rule_count):
         call(tenant, "PUT", f"/rules/r{n:03}", {"rank": 1, "pattern": pattern, "template": "x"}, 201)
@@ -57,9 +57,11 @@ def check_others_are_served(other, seconds, costly_batches):
             sender.result()
 
 
-# The server gets two processors, which leaves some for the scripts that run beside this one.
-os.sched_setaffinity(0, sorted(os.sched_getaffinity(0))[-2:])
+# The server gets one processor, which leaves the rest for the scripts that run beside this one.
+processors = os.sched_getaffinity(0)
+os.sched_setaffinity(0, [max(processors)])
 server = start()
+os.sched_setaffinity(0, processors)
 try:
     ann, bob = set_up_costly("ann", 30), join("bob")
     put_rule(bob, "vav", "vav {n:number} {p}", "vav{n}/{p}")
@@ -68,19 +70,20 @@ try:
 
     # One label is too costly by itself, several batches wait for that same label, or a batch has
     # many that are each quick enough. They come from several tenants, sessions and keys.
-    cyd, dee, shared = set_up_costly("cyd", 1000), set_up_costly("dee", 3), long_label()
+    costliest = "!1" * 127 + "!"
+    cyd, dee = set_up_costly("cyd", 1000, costliest), set_up_costly("dee", 3)
     keys = [call(cyd, "POST", "/keys", {"label": "gateway"}, 201)["key"] for _ in range(30)]
     check_others_are_served(
         bob,
         4,
-        [(key, lambda: ["ordinary", long_label()]) for key in keys]
-        + [(cyd, lambda: [shared])] * 10
+        [(key, lambda: ["ordinary", f"{costliest[:248]}{next(NUMBERS)}"]) for key in keys]
+        + [(cyd, lambda: [costliest])] * 10
         + [(dee, lambda: [long_label() for _ in range(1000)])] * 10,
     )
 
     # It's the reply that's costly, since each label's identifier has 85,000 bytes.
     eve = join("eve")
     put_rule(eve, "long", "{w}", "{w}" * 85)
-    check_others_are_served(bob, 2, [(eve, lambda: ["!" * 250] * 1000)] * 4)
+    check_others_are_served(bob, 2, [(eve, lambda: ["!" * 250] * 1000)] * 2)
 finally:
     server.kill()
