@@ -72,6 +72,11 @@ spec fn marks_left_out(reply: BatchResults, kept: [Bool]) -> Bool {
 }
 
 fn submit_batch(caller: SignedIn<Text>, request: Request, batch: Batch) -> Response {
+  claim before answer_batch(asker, asked) { asker.id == caller.id and asked.labels == batch.labels }
+  claim before http.json_of<BatchResults>(_, sent) {
+    any answer_batch(_, _) returned answered { identical(sent, answered) }
+  }
+
   results = answer_batch(caller, batch)
 
   // Writing a huge reply can take longer than a request may hold its core.
@@ -136,6 +141,7 @@ fn answer_batch(caller: SignedIn<Text>, batch: Batch) -> BatchResults {
 // Keeps the new labels that there's room for, and returns whether each label is now known.
 fn remember(caller: SignedIn<Text>, labels: [Text]) -> List<Bool> {
   claim never fails error.Error { status: 507, .. }
+  claim if succeeds { result.size == labels.size }
   claim before access.Viewer.record_labels(_, _, recorded, _) { recorded == labels }
 
   // If the change wasn't saved, the answer says which labels were known without it.
