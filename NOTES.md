@@ -25,7 +25,7 @@
 ## Other rules
 - A tenant is one account, which anyone can create, and its engineers share that login. Whoever knows the password can change it, and a lost one can't be reset.
 - A change of password gets 403 if the current one is wrong, 400 if either is missing or the new one isn't allowed, and 401 with a gateway's key.
-- A session may send nine wrong passwords, to any of the routes that take one, and then gets 429 for all but one password every 30 s. A tenant's passwords are checked one at a time, more slowly after five wrong ones, and only once every 30 s after ten.
+- A session may send nine wrong passwords, to any of the routes that take one, and then gets 429 for all but one password every 30 s. One whose sender hangs up before it's answered may count as wrong. A tenant's passwords are checked one at a time, more slowly after five wrong ones, and only once every 30 s after ten.
 - A `password` that's `null` counts as left out, and any other that isn't text gets 400. A route that takes no body, such as `POST /logout`, doesn't read one.
 - A new password that equals the current one isn't allowed, even with its accents encoded another way. That's only said once the current one has been checked.
 - Tied rules that build the same identifier map the label.

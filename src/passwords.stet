@@ -1,5 +1,6 @@
 // When a signed-in caller's password is checked.
 import error
+import tasks
 import server/account
 import server/http { Response, SignedIn }
 import server/rate
@@ -38,7 +39,8 @@ pub fn in_turn(
 fn as_guess(session: Str, step: fn() -> Response fails error.Error) -> Response {
   receipt = rate.try_charge(guesses, session, 1) else fail rate.over_limit_error(guesses, session)
   response = step() catch failure {
-    if failure.status == 403 {
+    // A guess whose sender has hung up gets no 403, but the library may have counted it.
+    if failure.status == 403 or tasks.is_canceled() {
       rate.commit(take receipt)
     } else {
       rate.refund(guesses, take receipt)
