@@ -18,9 +18,13 @@ fn sign_up(name: Str) -> TestClient {
   as_user(name).with_login(anonymous().post("/join", "name={name}&password={name}+password", :form))
 }
 
+fn send_login(name: Str, password: Str) -> Reply {
+  anonymous().post("/login", json.object().put("name", name).put("password", password).finish())
+}
+
+// Returns another session of a tenant who came from `sign_up`.
 fn log_in(name: Str) -> TestClient {
-  as_user(name)
-    .with_login(anonymous().post("/login", "name={name}&password={name}+password", :form))
+  as_user(name).with_login(send_login(name, "{name} password"))
 }
 
 // Returns a gateway that has a new key of the tenant's, and that key's id.
@@ -45,6 +49,48 @@ fn submit(client: TestClient, labels: List<Text>) -> Reply {
 
 fn forget(client: TestClient, labels: List<Text>) -> Reply {
   client.post("/labels/forget", json.object().put("labels", labels).finish())
+}
+
+// What a tenant starts with. A vocabulary is a name and its terms, and a rule is a name, a pattern
+// and a template.
+data Setup { vocabularies: List<(Text, Text)> = [], rules: List<(Text, Text, Text)> }
+
+const vav_rule = Setup { rules: [("vav", `vav {n:number} {p}`, `vav{n}/{p}`)] }
+
+const sat_and_vav_rules = Setup {
+  rules: [
+    ("sat", `ahu {n:number} sat`, `site/ahu{n}/supply_air/temp`),
+    ("vav", `vav {n:number} {p}`, `site/vav{n}/{p}`),
+  ],
+}
+
+const three_segment_rule = Setup {
+  vocabularies: [("point", `{"supply_air/temp":["SAT"],"co2":["CO2"]}`)],
+  rules: [("main", `ahu {n:number} {p:@point}`, `ahu{n}/{p}`)],
+}
+
+const equip_terms = `{"ahu":["AHU","air handler"],"vav":["VAV"]}`
+
+const point_terms = `{"supply_air/temp":["SAT","supply air temp","SupAirT"],`
+  + `"supply_air/temp/setpoint":["SAT SP"],"zone/co2":["CO2"]}`
+
+const two_vocabulary_rule = Setup {
+  vocabularies: [("equip", equip_terms), ("point", point_terms)],
+  rules: [("main", `{e:@equip} {n:number} {p:@point} *`, `site/{e}{n}/{p}`)],
+}
+
+// Each vocabulary and each rule raises the new tenant's revision by one. The rules have rank 10.
+fn sign_up_with(name: Str, setup: Setup) -> TestClient {
+  tenant = sign_up(name)
+  for (vocabulary, terms) in setup.vocabularies {
+    expect put_vocabulary(tenant, vocabulary, terms).status() == 201
+  }
+
+  for (rule, pattern, template) in setup.rules {
+    expect put_rule(tenant, rule, 10, pattern, template).status() == 201
+  }
+
+  tenant
 }
 
 test "the depth starts at 8, stays from 1 to 32, and survives a crash" {
@@ -109,11 +155,6 @@ test "of a deep rule and a lower depth that are sent together, only one is saved
     expect (if rule.status() == 409 { rule } else { depth }).text_at("error") == "too_deep"
   })
 }
-
-const equip_terms = `{"ahu":["AHU","air handler"],"vav":["VAV"]}`
-
-const point_terms = `{"supply_air/temp":["SAT","supply air temp","SupAirT"],`
-  + `"supply_air/temp/setpoint":["SAT SP"],"zone/co2":["CO2"]}`
 
 fn revision_of(client: TestClient) -> Int { client.get("/vocabularies").int_at("revision") }
 
@@ -209,16 +250,6 @@ test "of two vocabularies that are sent together and don't both fit, only one is
   })
 }
 
-// Returns a new tenant at revision 3, whose one rule uses two vocabularies.
-fn set_up_vocabularies(name: Str) -> TestClient {
-  tenant = sign_up(name)
-  expect put_vocabulary(tenant, "equip", equip_terms).status() == 201
-  expect put_vocabulary(tenant, "point", point_terms).status() == 201
-  pattern = `{e:@equip} {n:number} {p:@point} *`
-  expect put_rule(tenant, "main", 10, pattern, `site/{e}{n}/{p}`).status() == 201
-  tenant
-}
-
 // Returns the label's identifier, or the reason why it has none.
 fn answer_for(client: TestClient, label: Str) -> Text {
   reply = submit(client, [Text(label)])
@@ -229,7 +260,7 @@ fn answer_for(client: TestClient, label: Str) -> Text {
 
 test "one rule maps every spelling of the equipment and of the point" {
   with_server(() => {
-    ann = set_up_vocabularies("ann")
+    ann = sign_up_with("ann", two_vocabulary_rule)
     for label in ["AHU3 SAT", "ahu-03 supply air temp", "Air Handler 3 SupAirT.PV"] {
       expect answer_for(ann, label) == "site/ahu3/supply_air/temp"
     }
@@ -243,7 +274,7 @@ test "one rule maps every spelling of the equipment and of the point" {
 
 test "a rule has to fit the depth with the deepest term in each place" {
   with_server(() => {
-    ann = set_up_vocabularies("ann")
+    ann = sign_up_with("ann", two_vocabulary_rule)
     expect ann.put("/settings", `{"depth":4}`).status() == 409
     expect ann.put("/settings", `{"depth":5}`).status() == 200
 
@@ -263,7 +294,7 @@ test "a rule has to fit the depth with the deepest term in each place" {
 
 test "a rule can't use a missing vocabulary, and one that's in use can't be deleted" {
   with_server(() => {
-    ann = set_up_vocabularies("ann")
+    ann = sign_up_with("ann", two_vocabulary_rule)
     missing = put_rule(ann, "other", 0, `{p:@missing}`, "x")
     expect missing.status() == 409 and missing.text_at("error") == "missing_vocabulary"
     in_use = ann.delete("/vocabularies/point")
@@ -279,7 +310,7 @@ test "a rule can't use a missing vocabulary, and one that's in use can't be dele
 
 test "a label that could match in several ways is settled from left to right" {
   with_server(() => {
-    ann = set_up_vocabularies("ann")
+    ann = sign_up_with("ann", two_vocabulary_rule)
     _ = put_vocabulary(ann, "v", `{"one":["a"],"two":["a a"]}`)
     _ = put_rule(ann, "setpoint", 2, `{p:@point} sp {n:number}`, `sp{n}/{p}`)
     _ = put_rule(ann, "pair", 1, `{x:@v} {y:@v}`, `{x}/{y}`)
@@ -291,7 +322,7 @@ test "a label that could match in several ways is settled from left to right" {
 
 test "replacing a vocabulary applies at once to batches, the list and the download" {
   with_server(() => {
-    ann = set_up_vocabularies("ann")
+    ann = sign_up_with("ann", two_vocabulary_rule)
     _ = put_rule(ann, "plain", 10, `ahu {n:number} sat`, `site/ahu{n}/supply_air/temp`)
     before = submit(ann, ["AHU3 SAT", "VAV7 SAT"])
     expect before.json_at("results.0")
@@ -324,7 +355,7 @@ test "replacing a vocabulary applies at once to batches, the list and the downlo
 
 test "vocabularies are closed to gateways and other tenants, and end with the account" {
   with_server(() => {
-    (ann, bo) = (set_up_vocabularies("ann"), sign_up("bo"))
+    (ann, bo) = (sign_up_with("ann", two_vocabulary_rule), sign_up("bo"))
     (gateway, _) = add_gateway(ann, "roof")
     expect gateway.get("/vocabularies").status() == 401
     expect put_vocabulary(gateway, "point", equip_terms).status() == 401
@@ -348,7 +379,7 @@ fn numbered(prefix: Str, count: Int) -> Text {
 
 test "a label with countless near matches is answered, and a replaced vocabulary makes room" {
   with_server(() => {
-    ann = set_up_vocabularies("ann")
+    ann = sign_up_with("ann", two_vocabulary_rule)
     _ = put_vocabulary(ann, "v", `{"x":["a","a a","a a a"]}`)
     placeholders = "abcdefghijklmnopqrst".char_list().map(name => "\{{name}:@v}")
     expect put_rule(ann, "many", 0, placeholders.join(" ") + " z", "x").status() == 201
@@ -412,22 +443,13 @@ test "whatever fails while batches race an edit of a vocabulary, each uses its r
   })
 }
 
-// Returns a new tenant at revision 2, whose rule `main` builds up to three segments.
-fn set_up_ahus(name: Str) -> TestClient {
-  tenant = sign_up(name)
-  terms = `{"supply_air/temp":["SAT"],"co2":["CO2"]}`
-  expect put_vocabulary(tenant, "point", terms).status() == 201
-  expect put_rule(tenant, "main", 10, `ahu {n:number} {p:@point}`, `ahu{n}/{p}`).status() == 201
-  tenant
-}
-
 fn put_prefix(client: TestClient, prefix: Str) -> Reply {
   client.put("/settings", json.object().put("prefix", prefix).finish())
 }
 
 test "either setting may be written alone, and the other stays" {
   with_server(() => {
-    ann = set_up_ahus("ann")
+    ann = sign_up_with("ann", three_segment_rule)
     expect ann.get("/settings").body == `{"depth":8,"prefix":""}`
     for index, (body, settings) in [
       (`{"prefix":"north"}`, `{"depth":8,"prefix":"north"}`),
@@ -448,7 +470,7 @@ test "either setting may be written alone, and the other stays" {
 
 test "settings that are malformed or missing are refused, and change nothing" {
   with_server(() => {
-    ann = set_up_ahus("ann")
+    ann = sign_up_with("ann", three_segment_rule)
     for prefix in ["North", "/a", "a/", "a//b", "a b", `{n}`, "x".repeat(256), "/", "é", "a\n"] {
       refused = put_prefix(ann, prefix)
       expect refused.status() == 400 and refused.text_at("field") == "prefix"
@@ -472,7 +494,7 @@ test "settings that are malformed or missing are refused, and change nothing" {
 
 test "of a depth and a prefix that are sent together, neither undoes the other" {
   with_server(() => {
-    ann = set_up_ahus("ann")
+    ann = sign_up_with("ann", three_segment_rule)
     (depth, prefix) = simulate(
       only: [],
       () => tasks.all(() => ann.put("/settings", `{"depth":10}`), () => put_prefix(ann, "north")),
@@ -484,7 +506,7 @@ test "of a depth and a prefix that are sent together, neither undoes the other" 
 
 test "a prefix applies at once to batches, the list and the download, but not to the rules" {
   with_server(() => {
-    ann = set_up_ahus("ann")
+    ann = sign_up_with("ann", three_segment_rule)
     labels: List<Text> = ["AHU-03 SAT", "AHU3 CO2", "Boiler"]
     expect submit(ann, labels).text_at("results.1.identifier") == "ahu3/co2"
     written = ["rules", "vocabularies"].map(name => ann.get("/{name}").json_at(name))
@@ -519,7 +541,7 @@ test "a prefix applies at once to batches, the list and the download, but not to
 
 test "a prefix is added even if what the rule builds begins with it" {
   with_server(() => {
-    ann = set_up_ahus("ann")
+    ann = sign_up_with("ann", three_segment_rule)
     _ = put_prefix(ann, "north")
     _ = ann.put("/settings", `{"depth":10}`)
     expect answer_for(ann, "AHU3 CO2") == "north/ahu3/co2"
@@ -530,7 +552,7 @@ test "a prefix is added even if what the rule builds begins with it" {
 
 test "an empty prefix takes the last one away" {
   with_server(() => {
-    ann = set_up_ahus("ann")
+    ann = sign_up_with("ann", three_segment_rule)
     expect put_prefix(ann, "north").status() == 200
     expect answer_for(ann, "AHU3 SAT") == "north/ahu3/supply_air/temp"
     expect put_prefix(ann, "").status() == 200
@@ -540,7 +562,7 @@ test "an empty prefix takes the last one away" {
 
 test "under a prefix, tied rules still agree or conflict" {
   with_server(() => {
-    ann = set_up_ahus("ann")
+    ann = sign_up_with("ann", three_segment_rule)
     _ = put_prefix(ann, "north")
     expect put_rule(ann, "other", 10, `ahu {n:number} *`, `ahu{n}/co2`).status() == 201
     reply = submit(ann, ["AHU3 CO2", "AHU3 SAT"])
@@ -553,7 +575,7 @@ test "under a prefix, tied rules still agree or conflict" {
 
 test "a prefix counts toward the depth, whichever is edited" {
   with_server(() => {
-    ann = set_up_ahus("ann")
+    ann = sign_up_with("ann", three_segment_rule)
     refused = put_prefix(ann, "a/b/c/d/e/f")
     expect refused.status() == 409 and refused.text_at("error") == "too_deep"
     expect refused.text_at("message")
@@ -574,7 +596,7 @@ test "a prefix counts toward the depth, whichever is edited" {
 
 test "a depth and a prefix that are written together only have to fit each other" {
   with_server(() => {
-    ann = set_up_ahus("ann")
+    ann = sign_up_with("ann", three_segment_rule)
     expect ann.put("/settings", `{"depth":9,"prefix":"a/b/c/d/e/f"}`).status() == 200
     expect ann.put("/settings", `{"depth":3,"prefix":""}`).status() == 200
     expect revision_of(ann) == 4
@@ -592,7 +614,7 @@ test "with no rules, a prefix may fill the depth, and then no rule fits" {
 
 test "of a prefix and an edit that don't fit together, only one is saved" {
   with_server(() => {
-    ann = set_up_ahus("ann")
+    ann = sign_up_with("ann", three_segment_rule)
     (path, body) = each(
       ("/settings", `{"depth":3}`),
       ("/rules/main", `{"rank":0,"pattern":"*","template":"a/b/c/d"}`),
@@ -609,7 +631,7 @@ test "of a prefix and an edit that don't fit together, only one is saved" {
 
 test "whatever fails while batches race a new prefix, none mixes it with the old one" {
   with_server(() => {
-    ann = set_up_ahus("ann")
+    ann = sign_up_with("ann", three_segment_rule)
     _ = put_prefix(ann, "revision3")
     expect answer_for(ann, "AHU3 CO2") == "revision3/ahu3/co2"
     (edited, batches) = simulate(
@@ -638,7 +660,7 @@ test "whatever fails while batches race a new prefix, none mixes it with the old
 
 test "the prefix is closed to gateways and other tenants, and ends with the account" {
   with_server(() => {
-    (ann, bo) = (set_up_ahus("ann"), set_up_ahus("bo"))
+    (ann, bo) = (sign_up_with("ann", three_segment_rule), sign_up_with("bo", three_segment_rule))
     (gateway, _) = add_gateway(ann, "roof")
     _ = put_prefix(ann, "north")
     expect gateway.get("/settings").status() == 401
@@ -647,7 +669,7 @@ test "the prefix is closed to gateways and other tenants, and ends with the acco
     expect bo.get("/settings").text_at("prefix") == "" and answer_for(bo, "AHU3 CO2") == "ahu3/co2"
 
     expect ann.delete("/me").status() == 204
-    newcomer = set_up_ahus("ann")
+    newcomer = sign_up_with("ann", three_segment_rule)
     expect newcomer.put("/settings", `{"depth":8}`).text_at("prefix") == ""
     expect answer_for(newcomer, "AHU3 CO2") == "ahu3/co2"
     expect becomes_true(1m, () => stored_rows("rulebooks").size == 2)
@@ -683,15 +705,7 @@ test "a batch has up to 1,000 labels, and a label to forget has up to 255 bytes"
   })
 }
 
-// Returns a new tenant who has two rules, and a gateway of theirs.
-fn set_up_site(name: Str) -> (TestClient, TestClient) {
-  tenant = sign_up(name)
-  _ = put_rule(tenant, "sat", 10, `ahu {n:number} sat`, `site/ahu{n}/supply_air/temp`)
-  _ = put_rule(tenant, "vav", 10, `vav {n:number} {p}`, `site/vav{n}/{p}`)
-  (tenant, add_gateway(tenant, "{name}_roof").0)
-}
-
-// The start of an AHU's result under those rules, which still needs `finish`.
+// The start of an AHU's result under `sat_and_vav_rules`, which still needs `finish`.
 fn ahu_result(unit: Int) -> json.Writer {
   json.object()
     .put("label", "AHU{unit} SAT")
@@ -707,7 +721,8 @@ fn unremembered(take result: json.Writer) -> Text { result.put("remembered", fal
 
 test "an overlong label doesn't hold up the rest of its batch" {
   with_server(() => {
-    (ann, gateway) = set_up_site("ann")
+    ann = sign_up_with("ann", sat_and_vav_rules)
+    (gateway, _) = add_gateway(ann, "ann_roof")
     (overlong, longest) = ("x".repeat(256), "x".repeat(255))
     reply = submit(gateway, ["AHU3 SAT", overlong, "Boiler", longest])
     expect reply.status() == 200 and reply.int_at("results.size") == 4
@@ -721,7 +736,8 @@ test "an overlong label doesn't hold up the rest of its batch" {
 
 test "not even * matches a label of over 255 bytes" {
   with_server(() => {
-    (ann, gateway) = set_up_site("ann")
+    ann = sign_up_with("ann", sat_and_vav_rules)
+    (gateway, _) = add_gateway(ann, "ann_roof")
     _ = put_rule(ann, "rest", 0, "*", "other")
     overlong = "é".repeat(each(128, 50_000))
     reply = submit(gateway, [overlong])
@@ -743,7 +759,8 @@ fn add_spare_labels(client: TestClient, count: Int) {
 test "a full tenant's labels are all mapped, and new ones are kept while there's room" {
   set_time_limit(120s)
   with_server(() => {
-    (ann, gateway) = set_up_site("ann")
+    ann = sign_up_with("ann", sat_and_vav_rules)
+    (gateway, _) = add_gateway(ann, "ann_roof")
     _ = submit(gateway, ["AHU3 SAT"])
     add_spare_labels(gateway, 99_998)
 
@@ -765,7 +782,8 @@ test "a full tenant's labels are all mapped, and new ones are kept while there's
 test "of two gateways that race for the last place, both are answered and one label is kept" {
   set_time_limit(120s)
   with_server(() => {
-    (ann, roof) = set_up_site("ann")
+    ann = sign_up_with("ann", sat_and_vav_rules)
+    (roof, _) = add_gateway(ann, "ann_roof")
     (cellar, _) = add_gateway(ann, "cellar")
     add_spare_labels(roof, 99_999)
 
@@ -790,7 +808,7 @@ test "of two gateways that race for the last place, both are answered and one la
 
 test "on a full disk, a batch is answered, and says which labels weren't kept" {
   with_server(() => {
-    ann = set_up_vav("ann")
+    ann = sign_up_with("ann", vav_rule)
     _ = submit(ann, ["VAV1 Flow"])
     labels: List<Text> = ["VAV1 Flow", "VAV2 Flow", "Boiler"]
     known = `{"label":"VAV1 Flow","identifier":"vav1/flow","rules":["vav"]}`
@@ -864,7 +882,7 @@ fn expect_kept_while_there_is_room(tenant: TestClient, room: Int, choices: [Int]
 test "with any room, every small batch is answered, and says just which labels weren't kept" {
   set_time_limit(120s)
   with_server(() => {
-    (ann, _) = set_up_site("ann")
+    ann = sign_up_with("ann", sat_and_vav_rules)
     _ = submit(ann, ["AHU0 SAT"])
     add_spare_labels(ann, 99_999)
     for room in 0..=2 {
@@ -879,7 +897,8 @@ test "with any room, every small batch is answered, and says just which labels w
 
 test "padding and dashes don't change a label's identifier, and it's listed as it was spelled" {
   with_server(() => {
-    (ann, gateway) = set_up_site("ann")
+    ann = sign_up_with("ann", sat_and_vav_rules)
+    (gateway, _) = add_gateway(ann, "ann_roof")
     spellings: [(Str, Str?)] = [  // They're in byte order.
       ("AHU3\u{200b}SAT", "site/ahu3/supply_air/temp"),
       ("AHU\u{2013}3 SAT", "site/ahu3/supply_air/temp"),
@@ -901,16 +920,9 @@ test "padding and dashes don't change a label's identifier, and it's listed as i
   })
 }
 
-// Returns a new tenant at revision 1.
-fn set_up_vav(name: Str) -> TestClient {
-  tenant = sign_up(name)
-  expect put_rule(tenant, "vav", 10, `vav {n:number} {p}`, `vav{n}/{p}`).status() == 201
-  tenant
-}
-
 test "invisible characters don't change a label's identifier, and it's listed as it was spelled" {
   with_server(() => {
-    ann = set_up_vav("ann")
+    ann = sign_up_with("ann", vav_rule)
     (label, identifier) = each(
       ("VAV7 Flow\u{200e}", "vav7/flow"),
       ("VAV7 Fl\u{ad}ow", "vav7/flow"),
@@ -928,7 +940,7 @@ test "invisible characters don't change a label's identifier, and it's listed as
 
 test "invisible characters aren't a word, don't tell spellings apart, and count toward limits" {
   with_server(() => {
-    ann = set_up_vav("ann")
+    ann = sign_up_with("ann", vav_rule)
     overlong = "a" + "\u{200e}".repeat(85)
     for text in ["\u{200e}", overlong] {
       expect put_rule(ann, "other", 0, text, "x").status() == 400
@@ -1317,7 +1329,8 @@ test "whenever the disk fills or has room again, batches are answered and say wh
   batches: SmallBatches,
 ) {
   with_server(() => {
-    (ann, gateway) = set_up_site("ann")
+    ann = sign_up_with("ann", sat_and_vav_rules)
+    (gateway, _) = add_gateway(ann, "ann_roof")
     var kept = Set<Int>()
     for (is_full, first, second) in batches {
       set_disk_fault(if is_full { :full } else { :ok }, optional: true)
@@ -1344,7 +1357,8 @@ test "whenever the disk fills or has room again, batches are answered and say wh
 
 test "a batch still fails if the disk is broken, and not just full" {
   with_server(() => {
-    (_, gateway) = set_up_site("ann")
+    ann = sign_up_with("ann", sat_and_vav_rules)
+    (gateway, _) = add_gateway(ann, "ann_roof")
     set_disk_fault(:error)
     expect submit(gateway, ["AHU1 SAT"]).status() == 503
   })
@@ -1465,7 +1479,7 @@ test "an old session needs the password to create a key or delete the account" {
 
 test "just after joining, a wrong password can't create a key or delete the account" {
   with_server(() => {
-    ann = set_up_vav("ann")
+    ann = sign_up_with("ann", vav_rule)
     expect ann.call("DELETE", "/me", `{"password":"not the password"}`).status() == 403
     expect ann.post("/keys", `{"label":"roof","password":"not the password"}`).status() == 403
     expect ann.get("/rules").int_at("rules.size") == 1 and ann.get("/keys").int_at("keys.size") == 0
@@ -1522,18 +1536,16 @@ test "a wrong password can't delete the account, however it's sent" {
   })
 }
 
-fn try_password(name: Str, password: Str) -> Reply {
-  anonymous().post("/login", json.object().put("name", name).put("password", password).finish())
-}
-
 fn change_password(client: TestClient, from: Str, to: Str) -> Reply {
   client.post("/password", json.object().put("password", from).put("new_password", to).finish())
 }
 
 test "a new password ends the old one and each earlier session and key, and keeps the data" {
   with_server(() => {
-    (ann, gateway) = set_up_site("ann")
-    (bo, bos_gateway) = set_up_site("bo")
+    ann = sign_up_with("ann", sat_and_vav_rules)
+    (gateway, _) = add_gateway(ann, "ann_roof")
+    bo = sign_up_with("bo", sat_and_vav_rules)
+    (bos_gateway, _) = add_gateway(bo, "bo_roof")
     leaver = log_in("ann")
     _ = ann.put("/settings", `{"depth":5,"prefix":"north"}`)
     _ = submit(gateway, ["AHU3 SAT"])
@@ -1545,8 +1557,8 @@ test "a new password ends the old one and each earlier session and key, and keep
     renewed = as_user("ann").with_header("authorization", "Bearer {changed.text_at("token")}")
     for _ in 0..2 {
       for client in [ann, leaver, gateway] { expect submit(client, ["AHU3 SAT"]).status() == 401 }
-      expect try_password("ann", "ann password").status() == 401
-      expect try_password("ann", "a fresh secret").status() == 200
+      expect send_login("ann", "ann password").status() == 401
+      expect send_login("ann", "a fresh secret").status() == 200
       expect paths.map(path => renewed.get(path).body) == before
       expect renewed.get("/keys").int_at("keys.size") == 0
       for client in [bo, bos_gateway] { expect submit(client, ["AHU3 SAT"]).status() == 200 }
@@ -1561,7 +1573,8 @@ test "a new password ends the old one and each earlier session and key, and keep
 
 test "a change of password that's refused changes nothing" {
   with_server(() => {
-    (ann, gateway) = set_up_site("ann")
+    ann = sign_up_with("ann", sat_and_vav_rules)
+    (gateway, _) = add_gateway(ann, "ann_roof")
     (sender, body, status) = each(
       (ann, `{"password":"not her password","new_password":"a fresh secret"}`, 403),
       (ann, `{"password":"not her password","new_password":"not her password"}`, 403),
@@ -1577,12 +1590,10 @@ test "a change of password that's refused changes nothing" {
     expect sender.post("/password", body).status() == status
 
     for client in [ann, gateway] { expect submit(client, ["AHU3 SAT"]).status() == 200 }
-    expect try_password("ann", "ann password").status() == 200
-    expect try_password("ann", "a fresh secret").status() == 401
+    expect send_login("ann", "ann password").status() == 200
+    expect send_login("ann", "a fresh secret").status() == 401
   })
 }
-
-fn client_of(login: Reply) -> TestClient { as_user("ann").with_login(login) }
 
 test "a new password is taken just if it would be for joining" {
   with_server(() => {
@@ -1597,7 +1608,7 @@ test "a new password is taken just if it would be for joining" {
 test "the current password is refused as the new one, however it's sent" {
   with_server(() => {
     password = "café \u{0} secret"
-    ann = client_of(change_password(sign_up("ann"), "ann password", password))
+    ann = as_user("ann").with_login(change_password(sign_up("ann"), "ann password", password))
     (gateway, _) = add_gateway(ann, "roof")
     since = checkpoint()
     for reply in [
@@ -1645,19 +1656,22 @@ test "a leaver who logs in or makes a key during a change of password keeps neit
       only: [],
       () => tasks.all(
         () => change_password(ann, "ann password", "a fresh secret"),
-        () => try_password("ann", "ann password"),
+        () => send_login("ann", "ann password"),
         () => leaver.post("/keys", `{"label":"spare","password":"ann password"}`),
       ),
     )
 
     expect changed.status() == 200
-    if login.status() == 200 { expect client_of(login).get("/rules").status() == 401 }
+    if login.status() == 200 {
+      expect as_user("ann").with_login(login).get("/rules").status() == 401
+    }
+
     if created.status() == 201 {
       key = as_user("spare").with_header("authorization", "Bearer {created.text_at("key")}")
       expect submit(key, []).status() == 401
     }
 
-    expect client_of(changed).get("/keys").int_at("keys.size") == 0
+    expect as_user("ann").with_login(changed).get("/keys").int_at("keys.size") == 0
   })
 }
 
@@ -1674,7 +1688,7 @@ test "of two changes of password that are sent together, just one is made" {
 
     expect replies.count(reply => reply.status() == 200) == 1
     for i, reply in replies {
-      expect (try_password("ann", "fresh secret {i}").status() == 200) == (reply.status() == 200)
+      expect (send_login("ann", "fresh secret {i}").status() == 200) == (reply.status() == 200)
     }
   })
 }
@@ -1689,13 +1703,14 @@ test "a leaver can't get the new token by repeating the change's idempotency key
 
 test "whatever fails, the password, the sessions and the keys end together or not at all" {
   with_server(() => {
-    (ann, gateway) = set_up_site("ann")
+    ann = sign_up_with("ann", sat_and_vav_rules)
+    (gateway, _) = add_gateway(ann, "ann_roof")
     changed = simulate(() => change_password(ann, "ann password", "a fresh secret"))
 
-    is_changed = try_password("ann", "a fresh secret").status() == 200
+    is_changed = send_login("ann", "a fresh secret").status() == 200
     if changed.end is :status(200) { expect is_changed }
     expected = if is_changed { 401 } else { 200 }
-    expect try_password("ann", "ann password").status() == expected
+    expect send_login("ann", "ann password").status() == expected
     for client in [ann, gateway] { expect submit(client, []).status() == expected }
   })
 }
@@ -1721,7 +1736,7 @@ fn while_holding_open(leaver: TestClient, paths: [Text], meanwhile: fn()) {
 
 test "a key that trickles its batches stops blocking the other gateways once it has ended" {
   with_server(() => {
-    ann = set_up_vav("ann")
+    ann = sign_up_with("ann", vav_rule)
     ((leaver, id), (other, _)) = (add_gateway(ann, "leaver"), add_gateway(ann, "roof"))
     is_revoked = each(true, false)
     while_holding_open(leaver, ["/batches"], () => {
@@ -1730,7 +1745,8 @@ test "a key that trickles its batches stops blocking the other gateways once it 
         expect ann.delete("/keys/{id}").status() == 204
         other
       } else {
-        add_gateway(client_of(change_password(ann, "ann password", "a fresh secret")), "new").0
+        changed = change_password(ann, "ann password", "a fresh secret")
+        add_gateway(as_user("ann").with_login(changed), "new").0
       }
 
       wait(30s)
@@ -1741,18 +1757,18 @@ test "a key that trickles its batches stops blocking the other gateways once it 
 
 test "a batch's body may take 15 s to arrive" {
   with_server(() => {
-    (gateway, _) = add_gateway(set_up_vav("ann"), "roof")
+    (gateway, _) = add_gateway(sign_up_with("ann", vav_rule), "roof")
     expect answer_for(gateway.with_slow_body(15s), "VAV7 Flow") == "vav7/flow"
   })
 }
 
 test "a session that holds its requests open can't block a change of password, or outlast it" {
   with_server(() => {
-    while_holding_open(set_up_vav("ann"), ["/batches", "/password"], () => {
+    while_holding_open(sign_up_with("ann", vav_rule), ["/batches", "/password"], () => {
       changed = change_password(log_in("ann"), "ann password", "a fresh secret")
       expect changed.status() == 200
       wait(30s)
-      expect client_of(changed).get("/rules").status() == 200
+      expect as_user("ann").with_login(changed).get("/rules").status() == 200
     })
   })
 }
@@ -1825,7 +1841,7 @@ test "a change of password is logged, but neither password is logged or saved" {
   with_server(() => {
     since = checkpoint()
     (old_one, new_one) = ("vault_old_secret", "vault_new_secret")
-    ann = client_of(anonymous().post("/join", "name=ann&password={old_one}", :form))
+    ann = as_user("ann").with_login(anonymous().post("/join", "name=ann&password={old_one}", :form))
     expect change_password(ann, new_one, old_one).status() == 403
     expect change_password(ann, old_one, new_one.repeat(300)).status() == 400
     for body in ["\{\"{old_one}\":\"{new_one}\"}", "\{\"password\":{old_one} {new_one}"] {
