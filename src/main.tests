@@ -1068,11 +1068,9 @@ test "a batch that repeats an idempotency key is mapped under the current rules"
 
 type Few = Int where 0 <= it <= 2
 data ModelRule { rank: Few, matches: Few, builds: Few }
-type Action = put(Few, ModelRule) | delete(Few) | crash
-type Actions = List<Action> where it.size <= 12
 
 // The spec's rule for the label "p0" or "p1". A rule whose `matches` is 2 matches both.
-fn model_result(rules: [ModelRule?], label: Int, prefix: Str = "") -> Text {
+fn model_result(rules: [ModelRule?], label: Int, prefix: Str) -> Text {
   for rank in [2, 1, 0] {
     var names = List<Text>(), built = Set<Int>()
     for index, slot in rules {
@@ -1100,35 +1098,6 @@ fn model_result(rules: [ModelRule?], label: Int, prefix: Str = "") -> Text {
     .finish()
 }
 
-test "through edits and crashes, batches agree with a plain model" (actions: Actions) {
-  with_server(() => {
-    ann = sign_up("ann")
-    var rules: List<ModelRule?> = [none, none, none]
-    for action in actions {
-      match action {
-        :put(index, rule) => {
-          pattern = ["p0", "p1", "p *"][rule.matches]
-          _ = put_rule(ann, "r{index}", rule.rank, pattern, "id{rule.builds}")
-          rules[index] = rule
-        }
-        :delete(index) => {
-          _ = ann.delete("/rules/r{index}")
-          rules[index] = none
-        }
-        :crash => {
-          kill()
-          start([])
-        }
-      }
-
-      reply = submit(ann, ["p0", "p1"])
-      for label in 0..2 {
-        expect reply.json_at("results.{label}") == model_result(rules, label)
-      }
-    }
-  })
-}
-
 type Who = ann | bo
 type Point = Int where 0 <= it <= 1
 
@@ -1140,8 +1109,13 @@ type Step =
   | send(Point)
   | forget(Point)
   | rejoin
+  | crash
 
 type Steps = List<(Who, Step)> where it.size <= 16
+
+// With only these steps, a short list often builds up rules that compete.
+type EditOrCrash = Step where it is :put(_, _) | :delete(_) | :crash
+type EditsAndCrashes = List<EditOrCrash> where it.size <= 12
 
 data ModelTenant {
   rules: List<ModelRule?> = [none, none, none],
@@ -1202,6 +1176,10 @@ fn take_step(edit client: TestClient, edit model: ModelTenant, name: Str, step: 
       client = sign_up(name)
       model = ModelTenant {}
     }
+    :crash => {
+      kill()
+      start([])
+    }
   }
 }
 
@@ -1228,6 +1206,19 @@ fn expect_reads_agree(client: TestClient, model: ModelTenant) {
   expect labels.int_at("labels.size") == listed
   expect client.get("/labels?refused=true").int_at("labels.size") == refused
   expect client.get("/mapping.csv?exact=true").body == sheet
+}
+
+test "through edits and crashes, batches agree with a plain model" (steps: EditsAndCrashes) {
+  with_server(() => {
+    var ann = sign_up("ann"), model = ModelTenant {}
+    for step in steps {
+      take_step(edit ann, edit model, "ann", step)
+      reply = submit(ann, ["p0", "p1"])
+      for label in 0..2 {
+        expect reply.json_at("results.{label}") == model_result(model.rules, label, model.prefix)
+      }
+    }
+  })
 }
 
 // They use the same rule names and labels, and often reach the same revision.
