@@ -9,89 +9,15 @@ import server/scenarios {
   fill_in_path, kill, power_loss, served_routes, set_disk_fault, start, stored_rows, wait,
 }
 import server/two_worlds
+import ./scenes/helpers {
+  Few, add_gateway, answer_for, change_password, equip_terms, forget, log_in, point_terms,
+  put_prefix, put_rule, put_vocabulary, revision_of, sat_and_vav_rules, send_login, sign_up,
+  sign_up_with, submit, submit_numbered, three_segment_rule, two_vocabulary_rule, vav_rule,
+}
 
 with scenarios
 
-fn with_server(scenario: fn()) { scenarios.run(main, scenario) }
-
-fn sign_up(name: Str) -> TestClient {
-  as_user(name).with_login(anonymous().post("/join", "name={name}&password={name}+password", :form))
-}
-
-fn send_login(name: Str, password: Str) -> Reply {
-  anonymous().post("/login", json.object().put("name", name).put("password", password).finish())
-}
-
-// Returns another session of a tenant who came from `sign_up`.
-fn log_in(name: Str) -> TestClient {
-  as_user(name).with_login(send_login(name, "{name} password"))
-}
-
-// Returns a gateway that has a new key of the tenant's, and that key's id.
-fn add_gateway(tenant: TestClient, name: Str) -> (TestClient, Text) {
-  created = tenant.post("/keys", json.object().put("label", name).finish())
-  gateway = as_user(name).with_header("authorization", "Bearer {created.text_at("key")}")
-  (gateway, created.text_at("id"))
-}
-
-fn put_rule(client: TestClient, name: Str, rank: Int, pattern: Str, template: Str) -> Reply {
-  body = json.object().put("rank", rank).put("pattern", pattern).put("template", template)
-  client.put("/rules/{name}", body.finish())
-}
-
-fn put_vocabulary(client: TestClient, name: Str, terms: Str) -> Reply {
-  client.put("/vocabularies/{name}", "\{\"terms\":{terms}}")
-}
-
-fn submit(client: TestClient, labels: List<Text>) -> Reply {
-  client.post("/batches", json.object().put("labels", labels).finish())
-}
-
-fn forget(client: TestClient, labels: List<Text>) -> Reply {
-  client.post("/labels/forget", json.object().put("labels", labels).finish())
-}
-
-// What a tenant starts with. A vocabulary is a name and its terms, and a rule is a name, a pattern
-// and a template.
-data Setup { vocabularies: List<(Text, Text)> = [], rules: List<(Text, Text, Text)> }
-
-const vav_rule = Setup { rules: [("vav", `vav {n:number} {p}`, `vav{n}/{p}`)] }
-
-const sat_and_vav_rules = Setup {
-  rules: [
-    ("sat", `ahu {n:number} sat`, `site/ahu{n}/supply_air/temp`),
-    ("vav", `vav {n:number} {p}`, `site/vav{n}/{p}`),
-  ],
-}
-
-const three_segment_rule = Setup {
-  vocabularies: [("point", `{"supply_air/temp":["SAT"],"co2":["CO2"]}`)],
-  rules: [("main", `ahu {n:number} {p:@point}`, `ahu{n}/{p}`)],
-}
-
-const equip_terms = `{"ahu":["AHU","air handler"],"vav":["VAV"]}`
-
-const point_terms = `{"supply_air/temp":["SAT","supply air temp","SupAirT"],`
-  + `"supply_air/temp/setpoint":["SAT SP"],"zone/co2":["CO2"]}`
-
-const two_vocabulary_rule = Setup {
-  vocabularies: [("equip", equip_terms), ("point", point_terms)],
-  rules: [("main", `{e:@equip} {n:number} {p:@point} *`, `site/{e}{n}/{p}`)],
-}
-
-// Each vocabulary and each rule raises the new tenant's revision by one. The rules have rank 10.
-fn sign_up_with(name: Str, setup: Setup) -> TestClient {
-  tenant = sign_up(name)
-  for (vocabulary, terms) in setup.vocabularies {
-    expect put_vocabulary(tenant, vocabulary, terms).status() == 201
-  }
-
-  for (rule, pattern, template) in setup.rules {
-    expect put_rule(tenant, rule, 10, pattern, template).status() == 201
-  }
-
-  tenant
-}
+pub fn with_server(scenario: fn()) { scenarios.run(main, scenario) }
 
 test "the depth starts at 8, stays from 1 to 32, and survives a crash" {
   with_server(() => {
@@ -106,57 +32,6 @@ test "the depth starts at 8, stays from 1 to 32, and survives a crash" {
     expect ann.get("/settings").int_at("depth") == 4
   })
 }
-
-test "rules are added, replaced, listed by name and deleted" {
-  with_server(() => {
-    ann = sign_up("ann")
-    expect put_rule(ann, "sat", 1, `AHU{unit} SAT`, `ahu{unit}/sat`).status() == 201
-    expect put_rule(ann, "oat", 1, "OAT", "oat").status() == 201
-    expect put_rule(ann, "sat", -2, `AHU {n} SAT`, `ahu{n}/temp`).status() == 200
-
-    kill()
-    start([])
-    listed = ann.get("/rules")
-    expect listed.int_at("revision") == 3 and listed.int_at("rules.size") == 2
-    expect listed.json_at("rules.1")
-      == `{"name":"sat","rank":-2,"pattern":"AHU {n} SAT","template":"ahu{n}/temp"}`
-
-    expect ann.delete("/rules/oat").status() == 204
-    expect ann.delete("/rules/oat").status() == 404
-    expect ann.get("/rules").int_at("rules.size") == 1
-  })
-}
-
-test "a rule that can't be read is refused, and the reply says where and why" {
-  with_server(() => {
-    ann = sign_up("ann")
-    bad_pattern = put_rule(ann, "sat", 1, `ahu {unit`, "sat")
-    expect bad_pattern.status() == 400 and bad_pattern.text_at("field") == "pattern"
-    bad_template = put_rule(ann, "sat", 1, "sat", "site//sat")
-    expect bad_template.status() == 400 and bad_template.text_at("field") == "template"
-    expect bad_template.text_at("message").contains("has an empty segment")
-    bad_name = put_rule(ann, each("Sat", "a%20b", "a".repeat(65)), 1, "sat", "sat")
-    expect bad_name.status() == 400 and bad_name.text_at("field") == "name"
-    expect ann.get("/rules").int_at("rules.size") == 0
-  })
-}
-
-test "of a deep rule and a lower depth that are sent together, only one is saved" {
-  with_server(() => {
-    ann = sign_up("ann")
-    (rule, depth) = simulate(
-      only: [],
-      () => tasks.all(
-        () => put_rule(ann, "sat", 1, "sat", "a/b/c"),
-        () => ann.put("/settings", `{"depth":2}`),
-      ),
-    )
-    expect (rule.status(), depth.status()) is (201, 409) | (409, 200)
-    expect (if rule.status() == 409 { rule } else { depth }).text_at("error") == "too_deep"
-  })
-}
-
-fn revision_of(client: TestClient) -> Int { client.get("/vocabularies").int_at("revision") }
 
 test "vocabularies are added, replaced whole, listed by name as written, and deleted" {
   with_server(() => {
@@ -248,14 +123,6 @@ test "of two vocabularies that are sent together and don't both fit, only one is
       simulate(only: [], () => tasks.map_index(2, i => put_vocabulary(ann, "v{i}", equip_terms)))
     expect replies.map(reply => reply.status()).sorted() == [201, 409]
   })
-}
-
-// Returns the label's identifier, or the reason why it has none.
-fn answer_for(client: TestClient, label: Str) -> Text {
-  reply = submit(client, [Text(label)])
-  reply.text_at(
-    if reply.contains(`"reason"`) { "results.0.reason" } else { "results.0.identifier" }
-  )
 }
 
 test "one rule maps every spelling of the equipment and of the point" {
@@ -441,10 +308,6 @@ test "whatever fails while batches race an edit of a vocabulary, each uses its r
     expect put_vocabulary(ann, "v", `{"last":["a"]}`).status() == 200
     expect answer_for(ann, "a") == "last"
   })
-}
-
-fn put_prefix(client: TestClient, prefix: Str) -> Reply {
-  client.put("/settings", json.object().put("prefix", prefix).finish())
 }
 
 test "either setting may be written alone, and the other stays" {
@@ -1066,7 +929,6 @@ test "a batch that repeats an idempotency key is mapped under the current rules"
   })
 }
 
-type Few = Int where 0 <= it <= 2
 data ModelRule { rank: Few, matches: Few, builds: Few }
 
 // The spec's rule for the label "p0" or "p1". A rule whose `matches` is 2 matches both.
@@ -1282,10 +1144,6 @@ test "a label can't run as a formula, unless the exact text is asked for" {
     expect ann.get("/mapping.csv").body.contains("'=SUM(A1)")
     expect ann.get("/mapping.csv?exact=true").body == "label,identifier\r\n=SUM(A1),any\r\n"
   })
-}
-
-fn submit_numbered(client: TestClient, i: Int) -> Reply {
-  submit(client, ["shared", "first {i}", "second {i}"])
 }
 
 // This runs many times, each with a different fault: a crash, a power loss, a full disk or a failed
@@ -1525,10 +1383,6 @@ test "a wrong password can't delete the account, however it's sent" {
     reply = ann.with_header("content-type", media_type).call_with_bytes("DELETE", "/me", body)
     expect reply.status() == 403 and ann.get("/rules").status() == 200
   })
-}
-
-fn change_password(client: TestClient, from: Str, to: Str) -> Reply {
-  client.post("/password", json.object().put("password", from).put("new_password", to).finish())
 }
 
 test "a new password ends the old one and each earlier session and key, and keeps the data" {
