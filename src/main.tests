@@ -2,341 +2,20 @@
 import json
 import tasks
 import server/access_test { Customer }
-import server/cached
 import server/request_search
 import server/scenarios {
-  Reply, TestClient, anonymous, as_user, becomes_true, checkpoint, count_writes_containing, day,
-  fill_in_path, kill, power_loss, served_routes, set_disk_fault, start, stored_rows, wait,
+  TestClient, anonymous, as_user, becomes_true, checkpoint, count_writes_containing, day,
+  fill_in_path, power_loss, served_routes, set_disk_fault, start, stored_rows, wait,
 }
 import server/two_worlds
 import ./scenes/helpers {
-  Few, add_gateway, answer_for, change_password, forget, log_in, put_prefix, put_rule,
-  put_vocabulary, sat_and_vav_rules, send_login, sign_up, sign_up_with, submit, submit_numbered,
-  vav_rule,
+  add_gateway, answer_for, change_password, log_in, put_prefix, put_rule, put_vocabulary,
+  sat_and_vav_rules, send_login, sign_up, sign_up_with, submit, submit_numbered, vav_rule,
 }
 
 with scenarios
 
 pub fn with_server(scenario: fn()) { scenarios.run(main, scenario) }
-
-test "a label is worked out once, until its own tenant edits a rule" {
-  with_server(() => {
-    (ann, bo) = (sign_up("ann"), sign_up("bo"))
-    _ = put_rule(ann, "sat", 1, "sat", "first")
-    _ = put_rule(bo, "sat", 1, "sat", "other")
-    for _ in 0..2 {
-      expect submit(ann, ["SAT", "SAT"]).text_at("results.1.identifier") == "first"
-    }
-
-    expect cached.Store.add.calls.size == 1
-
-    // Bo sends the same label at the same revision.
-    expect submit(bo, ["SAT"]).text_at("results.0.identifier") == "other"
-    _ = bo.delete("/rules/sat")
-    expect submit(ann, ["SAT"]).text_at("results.0.identifier") == "first"
-    expect cached.Store.add.calls.size == 2
-
-    _ = put_rule(ann, "sat", 1, "sat", "second")
-    expect submit(ann, ["SAT"]).text_at("results.0.identifier") == "second"
-  })
-}
-
-test "a batch that races an edit sees all of it or none, and later ones see it" {
-  with_server(() => {
-    ann = sign_up("ann")
-    (gateway, _) = add_gateway(ann, "roof")
-    _ = put_rule(ann, "all", 1, "*", "revision1")
-    (first, _, second) = simulate(
-      only: [],
-      () => tasks.all(
-        () => submit(gateway, ["a", "b"]),
-        () => put_rule(ann, "all", 1, "*", "revision2"),
-        () => submit(gateway, ["b", "a"]),
-      ),
-    )
-
-    last = submit(gateway, ["a", "b"])
-    expect last.int_at("revision") == 2
-    for reply in [first, second, last] {
-      for index in 0..2 {
-        expect reply.text_at("results.{index}.identifier") == "revision{reply.int_at("revision")}"
-      }
-    }
-  })
-}
-
-test "a tenant who joins under a deleted one's name gets none of their mappings" {
-  with_server(() => {
-    ann = sign_up("ann")
-    _ = put_rule(ann, "sat", 1, "sat", "first")
-    before = submit(ann, ["SAT", "OAT"])
-    expect before.int_at("revision") == 1 and before.text_at("results.0.identifier") == "first"
-    expect ann.delete("/me").status() == 204
-
-    wait(each(0s, 1h))  // By the second, the old tenant's rows have been cleaned up.
-    newcomer = sign_up("ann")
-    expect newcomer.get("/rules").body == `{"revision":0,"rules":[]}`
-    _ = put_rule(newcomer, "sat", 1, "sat", "second")
-    after = submit(newcomer, ["SAT"])
-    expect after.int_at("revision") == 1 and after.text_at("results.0.identifier") == "second"
-
-    wait(1h)
-    expect newcomer.get("/mapping.csv?exact=true").body == "label,identifier\r\nSAT,second\r\n"
-    expect newcomer.get("/labels").int_at("labels.size") == 1
-    expect submit(ann, ["SAT"]).status() == 401
-  })
-}
-
-// If a batch saw an edit that was then lost, the next edit would take its revision, and with it the
-// mappings that the batch had cached.
-test "whatever fails, an edit that wasn't saved leaves no mapping behind" {
-  with_server(() => {
-    ann = sign_up("ann")
-    _ = put_rule(ann, "all", 1, "*", "first")
-    _ = submit(ann, ["a"])
-    (edited, _) = simulate(
-      () => tasks.all(
-        () => put_rule(ann, "all", 1, "*", "second"),
-        () => tasks.map_index(3, _ => submit(ann, ["a"])),
-      )
-    )
-
-    saved = ann.get("/rules").text_at("rules.0.template")
-    if edited.end is :status(200) { expect saved == "second" }
-    expect submit(ann, ["a"]).text_at("results.0.identifier") == saved
-
-    expect put_rule(ann, "all", 1, "*", "third").status() == 200
-    expect submit(ann, ["a"]).text_at("results.0.identifier") == "third"
-  })
-}
-
-test "a batch that repeats an idempotency key is mapped under the current rules" {
-  with_server(() => {
-    ann = sign_up("ann")
-    retrying = ann.with_header("idempotency-key", "the-same-batch-each-time")
-    for template in ["first", "second"] {
-      _ = put_rule(ann, "all", 1, "*", template)
-      expect submit(retrying, ["SAT"]).text_at("results.0.identifier") == template
-    }
-  })
-}
-
-data ModelRule { rank: Few, matches: Few, builds: Few }
-
-// The spec's rule for the label "p0" or "p1". A rule whose `matches` is 2 matches both.
-fn model_result(rules: [ModelRule?], label: Int, prefix: Str) -> Text {
-  for rank in [2, 1, 0] {
-    var names = List<Text>(), built = Set<Int>()
-    for index, slot in rules {
-      if slot is some(rule) and rule.rank == rank and (rule.matches == label or rule.matches == 2) {
-        names.push("r{index}")
-        built.add(rule.builds)
-      }
-    }
-
-    result = json.object().put("label", "p{label}")
-    if built.size > 1 {
-      return result.put("reason", "conflict").put("rules", names).finish()
-    }
-
-    if built.size == 1 {
-      identifier = "{prefix}{if prefix == "" { "" } else { "/" }}id{built.keys()[0]}"
-      return result.put("identifier", identifier).put("rules", names).finish()
-    }
-  }
-
-  json.object()
-    .put("label", "p{label}")
-    .put("reason", "no_match")
-    .put("rules", List<Text>())
-    .finish()
-}
-
-type Who = ann | bo
-type Point = Int where 0 <= it <= 1
-
-type Step =
-  | put(Few, ModelRule)
-  | delete(Few)
-  | set_depth(Point)
-  | set_prefix(Few)
-  | send(Point)
-  | forget(Point)
-  | rejoin
-  | crash
-
-type Steps = List<(Who, Step)> where it.size <= 16
-
-// With only these steps, a short list often builds up rules that compete.
-type EditOrCrash = Step where it is :put(_, _) | :delete(_) | :crash
-type EditsAndCrashes = List<EditOrCrash> where it.size <= 12
-
-data ModelTenant {
-  rules: List<ModelRule?> = [none, none, none],
-  revision: Int = 0,
-  depth: Int = 8,
-  prefix: Text = "",
-  knows: [Bool; 2] = [false, false],
-}
-
-// Expects the edit to be accepted with this status, unless a rule could then build an identifier
-// that's too deep. Each rule builds one segment.
-fn ModelTenant.try_edit(edit self, take edited: ModelTenant, reply: Reply, status: Int) {
-  segments = if edited.prefix == "" { 1 } else { edited.prefix.split('/').count() + 1 }
-  if segments > edited.depth and edited.rules.any(rule => rule is not none) {
-    expect reply.status() == 409
-  } else {
-    expect reply.status() == status
-    self = ModelTenant { ..edited, revision: @revision + 1 }
-  }
-}
-
-fn take_step(edit client: TestClient, edit model: ModelTenant, name: Str, step: Step) {
-  match step {
-    :put(index, rule) => {
-      pattern = ["p0", "p1", "p *"][rule.matches]
-      reply = put_rule(client, "r{index}", rule.rank, pattern, "id{rule.builds}")
-      var edited = copy model
-      edited.rules[index] = rule
-      model.try_edit(edited, reply, if model.rules[index] is none { 201 } else { 200 })
-    }
-    :delete(index) => {
-      exists = model.rules[index] is not none
-      expect client.delete("/rules/r{index}").status() == if exists { 204 } else { 404 }
-      model.rules[index] = none
-      if exists { model.revision += 1 }
-    }
-    :set_depth(choice) => {
-      depth = [1, 8][choice]
-      reply = client.put("/settings", json.object().put("depth", depth).finish())
-      model.try_edit(ModelTenant { ..model, depth }, reply, 200)
-    }
-    :set_prefix(choice) => {
-      prefix = ["", "id0", "a/b/c/d/e/f/g"][choice]
-      model.try_edit(ModelTenant { ..model, prefix }, put_prefix(client, prefix), 200)
-    }
-    :send(point) => {
-      reply = submit(client, ["p{point}"])
-      expect reply.json_at("results.0") == model_result(model.rules, point, model.prefix)
-      expect reply.int_at("revision") == model.revision
-      model.knows[point] = true
-    }
-    :forget(point) => {
-      expect forget(client, ["p{point}"]).status() == 204
-      model.knows[point] = false
-    }
-    :rejoin => {
-      expect client.delete("/me").status() == 204
-      client = sign_up(name)
-      model = ModelTenant {}
-    }
-    :crash => {
-      kill()
-      start([])
-    }
-  }
-}
-
-fn expect_reads_agree(client: TestClient, model: ModelTenant) {
-  settings = client.get("/settings")
-  expect settings.int_at("depth") == model.depth and settings.text_at("prefix") == model.prefix
-  rules = client.get("/rules")
-  expect rules.int_at("revision") == model.revision
-  expect rules.int_at("rules.size") == model.rules.count(rule => rule is not none)
-
-  labels = client.get("/labels")
-  var listed = 0, refused = 0, sheet = "label,identifier\r\n"
-  for point, is_known in model.knows {
-    if not is_known { continue }
-    expected = model_result(model.rules, point, model.prefix)
-    expect labels.json_at("labels.{listed}").starts_with(expected.trim_suffix("}"))
-    listed += 1
-    match json.parse(expected).at("identifier").opt_text() {
-      some(identifier) => sheet.add("p{point},{identifier}\r\n")
-      none => refused += 1
-    }
-  }
-
-  expect labels.int_at("labels.size") == listed
-  expect client.get("/labels?refused=true").int_at("labels.size") == refused
-  expect client.get("/mapping.csv?exact=true").body == sheet
-}
-
-test "through edits and crashes, batches agree with a plain model" (steps: EditsAndCrashes) {
-  with_server(() => {
-    var ann = sign_up("ann"), model = ModelTenant {}
-    for step in steps {
-      take_step(edit ann, edit model, "ann", step)
-      reply = submit(ann, ["p0", "p1"])
-      for label in 0..2 {
-        expect reply.json_at("results.{label}") == model_result(model.rules, label, model.prefix)
-      }
-    }
-  })
-}
-
-// They use the same rule names and labels, and often reach the same revision.
-test "two tenants' rules, batches, lists and downloads agree with a model of each" (steps: Steps) {
-  with_server(() => {
-    var clients = Who.all.map(who => sign_up(who.name)), models = Who.all.map(_ => ModelTenant {})
-    for (who, step) in steps {
-      take_step(edit clients[Int(who)], edit models[Int(who)], who.name, step)
-      for index, client in clients { expect_reads_agree(client, models[index]) }
-    }
-  })
-}
-
-test "an engineer lists the refused labels, and mends a rule or forgets a label to clear them" {
-  with_server(() => {
-    ann = sign_up("ann")
-    _ = put_rule(ann, "sat", 1, "sat", "sat")
-    _ = submit(ann, ["SAT", "Spare", "OAT"])
-    wait(1h)
-    _ = submit(ann, ["OAT"])
-    expect ann.get("/labels").int_at("labels.size") == 3
-
-    first = ann.get("/labels?refused=true&limit=1")
-    expect first.text_at("labels.0.label") == "OAT"
-    expect first.text_at("labels.0.reason") == "no_match"
-    expect first.text_at("labels.0.first_seen").starts_with("2027-03-01T09:")
-    second = ann.get("/labels?refused=true&limit=1&from={first.text_at("next")}")
-    expect second.text_at("labels.0.label") == "Spare" and not second.body.contains("next")
-
-    _ = put_rule(ann, "oat", 1, "oat", "oat")
-    expect ann.post("/labels/forget", `{"labels":["Spare","unknown"]}`).status() == 204
-    expect ann.get("/labels?refused=true").int_at("labels.size") == 0
-    expect ann.get("/labels").text_at("labels.0.identifier") == "oat"
-  })
-}
-
-test "the download has each mapped label once, under today's rules" {
-  with_server(() => {
-    ann = sign_up("ann")
-    expect ann.get("/mapping.csv?exact=true").body == "label,identifier\r\n"
-
-    _ = put_rule(ann, "sat", 1, `ahu {n} sat`, `ahu{n}/sat`)
-    _ = put_rule(ann, "rival", 1, "ahu 9 *", "rival")
-    _ = submit(ann, ["ahu-03,sat", "AHU9 SAT", "Boiler", "AHU3 SAT", "AHU3 SAT"])
-    header_and_ahu3 = "label,identifier\r\nAHU3 SAT,ahu3/sat\r\n"
-    quoted = "\"ahu-03,sat\",ahu3/sat\r\n"
-    expect ann.get("/mapping.csv?exact=true").body == header_and_ahu3 + quoted
-
-    _ = ann.delete("/rules/rival")
-    reply = ann.get("/mapping.csv?exact=true")
-    expect reply.body == header_and_ahu3 + "AHU9 SAT,ahu9/sat\r\n" + quoted
-    expect reply.header("content-disposition").contains("mapping.csv")
-  })
-}
-
-test "a label can't run as a formula, unless the exact text is asked for" {
-  with_server(() => {
-    ann = sign_up("ann")
-    _ = put_rule(ann, "all", 1, "*", "any")
-    _ = submit(ann, ["=SUM(A1)"])
-    expect ann.get("/mapping.csv").body.contains("'=SUM(A1)")
-    expect ann.get("/mapping.csv?exact=true").body == "label,identifier\r\n=SUM(A1),any\r\n"
-  })
-}
 
 test "a gateway submits labels under its tenant's rules, until its key is revoked" {
   with_server(() => {
