@@ -1,8 +1,8 @@
 // Gateways' keys, and what ends with a key, a session or an account.
 import tasks
-import server/scenarios { anonymous, becomes_true, checkpoint, stored_rows, wait }
+import server/scenarios { anonymous, becomes_true, checkpoint, day, stored_rows, wait }
 import ../main { with_server }
-import ./helpers { add_gateway, put_rule, sign_up, submit }
+import ./helpers { add_gateway, log_in, put_rule, sign_up, submit }
 
 with scenarios
 
@@ -48,6 +48,25 @@ test "a revoked key's id is logged, but not a key that's sent in place of its id
     expect ann.delete("/keys/{key}").status() == 404
     expect ann.delete("/keys/{id}").status() == 204
     expect since.places_reached(key) == [] and since.was_logged("revoked {id}")
+  })
+}
+
+test "a tenant has 20 sessions, so another login ends the one that was used longest ago" {
+  with_server(() => {
+    first = sign_up("ann")
+    others = List.filled_by(20, _ => log_in("ann"))
+    expect first.get("/rules").status() == 401
+    for other in others { expect other.get("/rules").status() == 200 }
+  })
+}
+
+test "a session lasts 30 days, even if it's in use" {
+  with_server(() => {
+    ann = sign_up("ann")
+    wait(day * 30 - 1m)
+    expect ann.get("/rules").status() == 200
+    wait(2m)
+    expect ann.get("/rules").status() == 401
   })
 }
 

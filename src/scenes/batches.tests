@@ -160,6 +160,15 @@ test "invisible characters aren't a word, don't tell spellings apart, and count 
   })
 }
 
+test "the Turkish ı and I are different letters" {
+  with_server(() => {
+    ann = sign_up_with("ann", vav_rule)
+    _ = put_rule(ann, "heat", 10, `ısı {n}`, `heat{n}`)
+    expect answer_for(ann, "ısı 1") == "heat1"
+    for label in ["Isı 1", "ISI 1"] { expect answer_for(ann, label) == "no_match" }
+  })
+}
+
 // Limits on a batch and a label
 
 test "a batch has up to 1,000 labels, and a label to forget has up to 255 bytes" {
@@ -179,6 +188,18 @@ test "a batch that's refused leaves none of its labels behind" {
     expect submit(ann, List.filled_by(1_001, index => "a{index}")).status() == 400
     expect ann.post("/batches", `{"labels":["a",1]}`).status() == 400
     expect submit(ann, ["a", "a".repeat(2_000_000)]).status() == 413
+    expect ann.get("/labels").int_at("labels.size") == 0
+  })
+}
+
+test "a label that isn't valid Unicode gets its whole batch refused" {
+  with_server(() => {
+    ann = sign_up_with("ann", vav_rule)
+    sender = ann.with_header("content-type", "application/json")
+    with_lone_byte = concat([`{"labels":["VAV1 Flow","VAV2 Flow`, [0xb0], `"]}`])
+    expect sender.call_with_bytes("POST", "/batches", with_lone_byte).status() == 400
+    half_pair = ann.post("/batches", `{"labels":["VAV1 Flow","VAV2 Flow\ud800"]}`)
+    expect half_pair.status() == 400 and half_pair.text_at("field") == "labels[1]"
     expect ann.get("/labels").int_at("labels.size") == 0
   })
 }

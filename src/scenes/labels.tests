@@ -1,7 +1,7 @@
 // Listing, forgetting and downloading the labels that were remembered.
 import server/scenarios { wait }
 import ../main { with_server }
-import ./helpers { put_rule, sign_up, submit }
+import ./helpers { forget, put_rule, sign_up, sign_up_with, submit, vav_rule }
 
 with scenarios
 
@@ -25,6 +25,25 @@ test "an engineer lists the refused labels, and mends a rule or forgets a label 
     expect ann.post("/labels/forget", `{"labels":["Spare","unknown"]}`).status() == 204
     expect ann.get("/labels?refused=true").int_at("labels.size") == 0
     expect ann.get("/labels").text_at("labels.0.identifier") == "oat"
+  })
+}
+
+test "a page has 100 labels unless it asks for 1 to 1,000, and only 1,000 are forgotten at once" {
+  with_server(() => {
+    ann = sign_up_with("ann", vav_rule)
+    labels = List.filled_by(1_001, unit => "VAV{unit} Flow")
+    _ = submit(ann, labels[..101])
+    usual = ann.get("/labels")
+    expect usual.int_at("labels.size") == 100 and usual.body.contains(`"next"`)
+    largest = ann.get("/labels?limit=1000")
+    expect largest.int_at("labels.size") == 101 and not largest.body.contains(`"next"`)
+    for limit in [0, 1_001] {
+      refused = ann.get("/labels?limit={limit}")
+      expect refused.status() == 400 and refused.text_at("field") == "limit"
+    }
+
+    expect forget(ann, labels).status() == 400
+    expect ann.get("/labels?limit=1000").body == largest.body
   })
 }
 
@@ -54,5 +73,15 @@ test "a label can't run as a formula, unless the exact text is asked for" {
     _ = submit(ann, ["=SUM(A1)"])
     expect ann.get("/mapping.csv").body.contains("'=SUM(A1)")
     expect ann.get("/mapping.csv?exact=true").body == "label,identifier\r\n=SUM(A1),any\r\n"
+  })
+}
+
+test "the download for a spreadsheet has a byte order mark, and can put a ' inside a label" {
+  with_server(() => {
+    ann = sign_up_with("ann", vav_rule)
+    _ = submit(ann, ["VAV7;-Flow", "VAV7 Flow"])
+    first_lines = "label,identifier\r\nVAV7 Flow,vav7/flow\r\n"
+    expect ann.get("/mapping.csv").body == "\u{feff}{first_lines}\"VAV7;'-Flow\",\"vav7/flow\"\r\n"
+    expect ann.get("/mapping.csv?exact=true").body == "{first_lines}VAV7;-Flow,vav7/flow\r\n"
   })
 }

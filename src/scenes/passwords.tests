@@ -47,6 +47,16 @@ test "just after joining, a wrong password can't create a key or delete the acco
   })
 }
 
+test "a null password counts as left out, but one in unfinished JSON doesn't" {
+  with_server(() => {
+    ann = sign_up_with("ann", vav_rule)
+    expect ann.post("/keys", `{"label":"roof","password":null}`).status() == 201
+    expect ann.call("DELETE", "/me", `{"password": "wrong"`).status() == 400
+    expect ann.get("/rules").int_at("rules.size") == 1
+    expect ann.call("DELETE", "/me", `{"password":null}`).status() == 204
+  })
+}
+
 test "on any route and at any age of the session, a wrong password changes nothing" {
   with_server(() => {
     ann = sign_up("ann")

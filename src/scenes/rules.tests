@@ -2,7 +2,7 @@
 import tasks
 import server/scenarios { kill, start }
 import ../main { with_server }
-import ./helpers { put_rule, sign_up }
+import ./helpers { equip_terms, put_rule, put_vocabulary, sign_up, sign_up_with, vav_rule }
 
 with scenarios
 
@@ -37,6 +37,25 @@ test "a rule that can't be read is refused, and the reply says where and why" {
     bad_name = put_rule(ann, each("Sat", "a%20b", "a".repeat(65)), 1, "sat", "sat")
     expect bad_name.status() == 400 and bad_name.text_at("field") == "name"
     expect ann.get("/rules").int_at("rules.size") == 0
+  })
+}
+
+test "a rule and a vocabulary are named in the same way, and may share a name" {
+  with_server(() => {
+    ann = sign_up_with("ann", vav_rule)
+    longest = "a".repeat(64)
+    expect put_rule(ann, longest, 1, "sat", "sat").status() == 201
+    expect put_vocabulary(ann, longest, equip_terms).status() == 201
+    expect ann.delete("/vocabularies/{longest}").status() == 204
+    expect ann.get("/rules").text_at("rules.0.name") == longest
+
+    name = each("a".repeat(65), "Bad")
+    for refused in [put_rule(ann, name, 1, "sat", "sat"), put_vocabulary(ann, name, equip_terms)] {
+      expect refused.status() == 400
+      expect refused.text_at("message") == "name: must be 1 to 64 of a-z, 0-9 and _"
+    }
+
+    for kind in ["rules", "vocabularies"] { expect ann.delete("/{kind}/{name}").status() == 404 }
   })
 }
 

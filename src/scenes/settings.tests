@@ -4,7 +4,7 @@ import server/scenarios { becomes_true, kill, power_loss, start, stored_rows }
 import ../main { with_server }
 import ./helpers {
   add_gateway, answer_for, put_prefix, put_rule, put_vocabulary, revision_of, sign_up, sign_up_with,
-  submit, three_segment_rule,
+  submit, vav_rule, three_segment_rule,
 }
 
 with scenarios
@@ -201,6 +201,25 @@ test "whatever fails while batches race a new prefix, none mixes it with the old
 }
 
 // Fitting the depth
+
+test "a depth, a rule or a prefix that doesn't fit is refused, and the error counts the segments" {
+  with_server(() => {
+    ann = sign_up_with("ann", vav_rule)
+    low_depth = ann.put("/settings", `{"depth":1}`)
+    expect ann.put("/settings", `{"depth":2}`).status() == 200
+    (deep_rule, prefix) = (put_rule(ann, "deep", 10, "*", "a/b/c"), put_prefix(ann, "north"))
+    for (refused, message) in [
+      (low_depth, "a template with 2 segments doesn't fit a depth of 1"),
+      (deep_rule, "a template with 3 segments doesn't fit a depth of 2"),
+      (prefix, "a template with 2 segments doesn't fit a depth of 2 after a prefix with 1"),
+    ] {
+      expect refused.status() == 409 and refused.text_at("error") == "too_deep"
+      expect refused.text_at("message") == message
+    }
+
+    expect revision_of(ann) == 2
+  })
+}
 
 test "a prefix counts toward the depth, whichever is edited" {
   with_server(() => {
