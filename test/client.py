@@ -5,27 +5,52 @@ import json
 import os
 import socket
 import subprocess
+import tarfile
 import time
 
 PORT = int(os.environ["PORT"])
+PASSWORD = "a long password"
 
 
-def start():
-    """Starts the server, and waits until it's listening."""
-    server = subprocess.Popen([os.environ["PROGRAM"]], stderr=open("server.log", "a"))
-    while server.poll() is None:
-        try:
-            socket.create_connection(("127.0.0.1", PORT)).close()
-            return server
-        except ConnectionRefusedError:
-            time.sleep(0.05)
-    raise AssertionError("the server didn't start")
+class Server:
+    """Runs the server for the length of a `with` block, and then kills it."""
+
+    def __enter__(self):
+        self.start()
+        return self
+
+    def __exit__(self, *_):
+        self.kill()
+
+    def start(self):
+        """Returns once it's listening."""
+        with open("server.log", "a") as log:
+            self.process = subprocess.Popen([os.environ["PROGRAM"]], stderr=log)
+        while self.process.poll() is None:
+            try:
+                socket.create_connection(("127.0.0.1", PORT)).close()
+                return
+            except ConnectionRefusedError:
+                time.sleep(0.05)
+        raise AssertionError("the server didn't start")
+
+    def kill(self):
+        self.process.kill()
+        self.process.wait()
+
+    def restart(self):
+        self.kill()
+        self.start()
+
+    def check_stops_cleanly(self):
+        self.process.terminate()
+        assert self.process.wait(10) == 0
 
 
-def restart(server):
-    server.kill()
-    server.wait()
-    return start()
+def unpack_data(archive_name):
+    """Puts what an earlier release saved where the server will open it."""
+    with tarfile.open(os.path.join(os.path.dirname(__file__), archive_name)) as archive:
+        archive.extractall()
 
 
 def send(token, method, path, body=None):
@@ -49,11 +74,21 @@ def call(token, method, path, body=None, status=200):
 
 
 def join(name):
-    return call(None, "POST", "/join", {"name": name, "password": "a long password"})["token"]
+    return call(None, "POST", "/join", {"name": name, "password": PASSWORD})["token"]
 
 
 def log_in(name):
-    return call(None, "POST", "/login", {"name": name, "password": "a long password"})["token"]
+    return call(None, "POST", "/login", {"name": name, "password": PASSWORD})["token"]
+
+
+def change_password(token, old=PASSWORD, new="a fresh secret"):
+    """Returns the new session's token."""
+    return call(token, "POST", "/password", {"password": old, "new_password": new})["token"]
+
+
+def new_key(token, label="gateway"):
+    """Returns the reply, which has the `key` and its `id`."""
+    return call(token, "POST", "/keys", {"label": label}, 201)
 
 
 def put_rule(token, name, pattern, template, status=201):

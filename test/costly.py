@@ -6,7 +6,7 @@ import string
 import time
 from concurrent.futures import ThreadPoolExecutor
 
-from client import call, join, put_rule, send, start, submit
+from client import Server, call, join, new_key, put_rule, send, submit
 
 NUMBERS = itertools.count(1)
 
@@ -60,9 +60,8 @@ def check_others_are_served(other, seconds, costly_batches):
 # The server gets one processor, which leaves the rest for the scripts that run beside this one.
 processors = os.sched_getaffinity(0)
 os.sched_setaffinity(0, [max(processors)])
-server = start()
-os.sched_setaffinity(0, processors)
-try:
+with Server():
+    os.sched_setaffinity(0, processors)
     ann, bob = set_up_costly("ann", 30), join("bob")
     put_rule(bob, "vav", "vav {n:number} {p}", "vav{n}/{p}")
     check_answered(ann)
@@ -72,7 +71,7 @@ try:
     # many that are each quick enough. They come from several tenants, sessions and keys.
     costliest = "!1" * 127 + "!"
     cyd, dee = set_up_costly("cyd", 1000, costliest), set_up_costly("dee", 3)
-    keys = [call(cyd, "POST", "/keys", {"label": "gateway"}, 201)["key"] for _ in range(30)]
+    keys = [new_key(cyd)["key"] for _ in range(30)]
     check_others_are_served(
         bob,
         4,
@@ -85,5 +84,3 @@ try:
     eve = join("eve")
     put_rule(eve, "long", "{w}", "{w}" * 85)
     check_others_are_served(bob, 2, [(eve, lambda: ["!" * 250] * 1000)] * 2)
-finally:
-    server.kill()

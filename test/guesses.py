@@ -5,7 +5,7 @@ import http.client
 import json
 import time
 
-from client import PORT, call, join, log_in, start
+from client import PORT, Server, change_password, join, log_in
 
 
 def guess_and_hang_up(token):
@@ -16,12 +16,9 @@ def guess_and_hang_up(token):
     connection.close()
 
 
-server = start()
-try:
+with Server():
     leaver, until = join("ann"), time.monotonic() + 15
     while time.monotonic() < until:
         guess_and_hang_up(leaver)
         time.sleep(0.05)
-    call(log_in("ann"), "POST", "/password", {"password": "a long password", "new_password": "a fresh secret"})
-finally:
-    server.kill()
+    change_password(log_in("ann"))

@@ -7,15 +7,7 @@ import resource
 import socket
 import time
 
-from client import PORT, call, join, log_in, send, start
-
-
-def new_key(tenant):
-    return call(tenant, "POST", "/keys", {"label": "gateway"}, 201)
-
-
-def change_password(tenant):
-    return call(tenant, "POST", "/password", {"password": "a long password", "new_password": "a fresh secret"})["token"]
+from client import PORT, Server, call, change_password, join, log_in, new_key, send
 
 
 # Each of these has the leaver hold requests open, ends the leaver, and returns another caller of
@@ -84,8 +76,7 @@ def is_blocked(token):
 
 
 resource.setrlimit(resource.RLIMIT_NOFILE, (4096, resource.getrlimit(resource.RLIMIT_NOFILE)[1]))
-server = start()
-try:
+with Server():
     held, others = [], {}
     for way, (sent, keep_going) in HOLDS.items():
         for end in [revoke_key, end_key_by_password, end_session_by_password, log_out, crowd_out_session]:
@@ -112,5 +103,3 @@ try:
             with contextlib.suppress(OSError):
                 keep_going(connection)
         time.sleep(1)
-finally:
-    server.kill()

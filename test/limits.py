@@ -2,7 +2,7 @@
 # Tests the largest label, reply, number of keys and password.
 import json
 
-from client import call, join, put_rule, restart, start, submit
+from client import PASSWORD, Server, call, change_password, join, new_key, put_rule, submit
 
 
 def check_longest_label(tenant):
@@ -22,19 +22,14 @@ def check_largest_conflict(tenant):
 
 def check_key_limit(tenant):
     """Returns the 1,000 keys that the tenant is left with."""
-    keys = [call(tenant, "POST", "/keys", {"label": f"gateway {n}"}, 201) for n in range(1000)]
+    keys = [new_key(tenant, f"gateway {n}") for n in range(1000)]
     call(tenant, "POST", "/keys", {"label": "one too many"}, 409)
     call(tenant, "DELETE", f"/keys/{keys[0]['id']}", status=204)
-    keys[0] = call(tenant, "POST", "/keys", {"label": "replacement"}, 201)
+    keys[0] = new_key(tenant, "replacement")
     return [each["key"] for each in keys]
 
 
-def change_password(tenant, old, new):
-    return call(tenant, "POST", "/password", {"password": old, "new_password": new})["token"]
-
-
-server = start()
-try:
+with Server() as server:
     check_longest_label(join("ann"))
     check_largest_conflict(join("bob"))
     cyd = join("cyd")
@@ -42,16 +37,13 @@ try:
 
     # The longest passwords, with nearly every byte written as a JSON escape.
     first, second = "\x01\x02" * 2047 + "q1", "\x01\x02" * 2047 + "q2"
-    between = change_password(cyd, "a long password", first)
+    between = change_password(cyd, PASSWORD, first)
     latest = change_password(between, first, second)
-    server = restart(server)
+    server.restart()
     for ended in [cyd, between, *keys]:
         call(ended, "POST", "/batches", {"labels": []}, 401)
-    for password, status in [("a long password", 401), (first, 401), (second, 200)]:
+    for password, status in [(PASSWORD, 401), (first, 401), (second, 200)]:
         call(None, "POST", "/login", {"name": "cyd", "password": password}, status)
-    call(latest, "POST", "/keys", {"label": "new gateway"}, 201)
+    new_key(latest, "new gateway")
 
-    server.terminate()
-    assert server.wait(10) == 0
-finally:
-    server.kill()
+    server.check_stops_cleanly()

@@ -5,7 +5,7 @@ import os
 import resource
 import shutil
 
-from client import call, join, put_rule, restart, start, submit
+from client import Server, call, join, put_rule, submit
 
 LABELS = ["VAV1 Flow", "VAV2 Flow", "Boiler"]
 RESULTS = [
@@ -48,25 +48,21 @@ def check_room_again(ann):
     assert listed(ann) == sorted(LABELS)
 
 
-server = start()
-try:
+with Server() as server:
     ann, bob = set_up(), join("bob")
-    resource.prlimit(server.pid, resource.RLIMIT_FSIZE, (2_000_000, resource.RLIM_INFINITY))
+    resource.prlimit(server.process.pid, resource.RLIMIT_FSIZE, (2_000_000, resource.RLIM_INFINITY))
     fill([bob])
     check_full(ann)
-    server = restart(server)
+    server.restart()
     check_room_again(ann)
 
     server.kill()
-    server.wait()
     shutil.rmtree("data")
     os.environ["STET_MEMORY"] = "128M"  # Once it's full, a request gets 1.8 MB, which 1,000 of the longest labels fit in.
-    server = start()
+    server.start()
     ann = set_up()
     fill([join(f"filler{n}") for n in range(4)])
     check_full(ann)
     del os.environ["STET_MEMORY"]
-    server = restart(server)
+    server.restart()
     check_room_again(ann)
-finally:
-    server.kill()

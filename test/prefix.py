@@ -1,9 +1,6 @@
 #!/usr/bin/env python3
 # Tests the prefix at its limits, and on data that was saved before there was one.
-import os
-import tarfile
-
-from client import call, join, log_in, put_rule, restart, start, submit
+from client import Server, call, join, log_in, put_rule, submit, unpack_data
 
 
 def check_ahus(tenant, revision, start_of_identifier):
@@ -49,18 +46,12 @@ def check_largest(tenant):
     assert page and [f"{each['label']},{each['identifier']}" for each in page] == rows[1 : 1 + len(page)]
 
 
-with tarfile.open(os.path.join(os.path.dirname(__file__), "before_prefix.tar.gz")) as archive:
-    archive.extractall()
-
-server = start()
-try:
+unpack_data("before_prefix.tar.gz")
+with Server() as server:
     ann = log_in("ann")
     check_old_tenants(ann, log_in("bob"))
-    server = restart(server)
+    server.restart()
     check_ahus(ann, 3, "campus/b2/")
     check_largest(join("cyd"))
 
-    server.terminate()
-    assert server.wait(10) == 0
-finally:
-    server.kill()
+    server.check_stops_cleanly()

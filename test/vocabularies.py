@@ -1,11 +1,9 @@
 #!/usr/bin/env python3
 # Tests vocabularies at their limits, for speed, and on data that was saved before there were any.
-import os
 import string
-import tarfile
 import time
 
-from client import call, join, put_rule, restart, start, submit
+from client import Server, call, join, log_in, put_rule, submit, unpack_data
 
 
 def put_vocabulary(tenant, name, terms, status=201):
@@ -22,7 +20,7 @@ def identifiers_within_a_second(tenant, labels):
 
 def check_old_tenant():
     """Ann has a depth of 4, two rules and three labels, at revision 3."""
-    ann = call(None, "POST", "/login", {"name": "ann", "password": "a long password"})["token"]
+    ann = log_in("ann")
     assert call(ann, "GET", "/vocabularies") == {"revision": 3, "vocabularies": []}
     rows = ["label,identifier", "B1 AHU3 SAT,site/ahu3/supply_air/temp", "VAV7 Flow,site/vav7/flow"]
     assert call(ann, "GET", "/mapping.csv?exact=true").splitlines() == rows
@@ -65,23 +63,17 @@ def fill_with_largest(tenant):
     return written
 
 
-with tarfile.open(os.path.join(os.path.dirname(__file__), "before_vocabularies.tar.gz")) as archive:
-    archive.extractall()
-
-server = start()
-try:
+unpack_data("before_vocabularies.tar.gz")
+with Server() as server:
     check_old_tenant()
     check_full_batch(join("bob"))
     check_near_matches(join("cyd"))
     dee = join("dee")
     written = fill_with_largest(dee)
 
-    server = restart(server)
+    server.restart()
     assert call(dee, "GET", "/vocabularies") == {"revision": 5, "vocabularies": written}
     results = submit(dee, [f"{n}".ljust(255, "!") for n in range(1000)])["results"]
     assert [each["identifier"] for each in results] == [f"t{n}".ljust(255, "_") for n in range(1000)]
 
-    server.terminate()
-    assert server.wait(10) == 0
-finally:
-    server.kill()
+    server.check_stops_cleanly()

@@ -1,9 +1,6 @@
 #!/usr/bin/env python3
 # Opens rules and vocabularies that were saved while invisible characters were parts of words.
-import os
-import tarfile
-
-from client import call, log_in, start, submit
+from client import Server, call, log_in, submit, unpack_data
 
 
 def answers(tenant, labels):
@@ -35,17 +32,11 @@ def check_bob(bob):
     call(bob, "PUT", "/settings", {"depth": 2}, 409)
 
 
-with tarfile.open(os.path.join(os.path.dirname(__file__), "before_invisible.tar.gz")) as archive:
-    archive.extractall()
-
+unpack_data("before_invisible.tar.gz")
 for revision in [3, 4]:  # By the second start, this program has saved the rulebooks again.
-    server = start()
-    try:
+    with Server():
         ann, bob = log_in("ann"), log_in("bob")
         check_ann(ann, revision)
         check_bob(bob)
         for tenant in [ann, bob]:
             call(tenant, "PUT", "/settings", {"depth": 8})
-    finally:
-        server.kill()
-        server.wait()

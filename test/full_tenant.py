@@ -2,7 +2,7 @@
 # Tests a tenant who has all the rules and labels that they may.
 from concurrent.futures import ThreadPoolExecutor
 
-from client import call, forget, join, put_rule, restart, start, submit
+from client import Server, call, forget, join, new_key, put_rule, submit
 
 
 def label_of(unit, point):
@@ -14,7 +14,7 @@ def fill_tenant(tenant):
     for point in range(1000):
         put_rule(tenant, f"p{point}", f"* ahu {{unit:number}} point {point} *", f"site/ahu{{unit}}/p{point}")
     put_rule(tenant, "one_too_many", "*", "x", 409)
-    keys = [call(tenant, "POST", "/keys", {"label": f"gateway {n}"}, 201)["key"] for n in range(4)]
+    keys = [new_key(tenant, f"gateway {n}")["key"] for n in range(4)]
 
     def send_unit(unit):
         results = submit(keys[unit % 4], [label_of(unit, point) for point in range(1000)])["results"]
@@ -48,16 +48,12 @@ def check_download(tenant):
     assert rows == ["label,identifier"] + sorted(expected)
 
 
-server = start()
-try:
+with Server() as server:
     ann = join("ann")
     fill_tenant(ann)
 
-    server = restart(server)
+    server.restart()
     check_download(ann)
     assert call(ann, "GET", "/labels?refused=true")["labels"] == []
 
-    server.terminate()
-    assert server.wait(10) == 0
-finally:
-    server.kill()
+    server.check_stops_cleanly()
