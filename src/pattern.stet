@@ -1,6 +1,6 @@
 // A pattern says which labels a rule matches, as in `ahu {unit:number} {p:@point} *`. It's compared
 // with the whole label, a word at a time.
-part pattern_search, proofs/pattern, proofs/pattern_search
+part pattern_search, proofs/pattern, proofs/pattern_search, upgrades/pattern
 
 import server/store
 import ./placeholders { Mistake }
@@ -14,22 +14,6 @@ type Kind = number | letters | either | spelling(vocabulary.Name)
 pub type Pattern { parts: List<Part> }
 pub Pattern is Equal
 
-pub Pattern is store.Row {
-  version = 2
-
-  // This can leave no parts, and the pattern then matches the labels that have no words.
-  fn upgrade(take old: PatternV1) -> Pattern { Pattern { parts: old.parts.flat_map(split_again) } }
-}
-
-// In this version, control characters, U+200B, U+FEFF and dashes other than - were parts of words.
-data PatternV1 { parts: List<Part> }
-pub PatternV1 is store.Row
-
-fn split_again(part: Part) -> List<Part> {
-  :literal(word) = part else return [part]
-  words.split_again(word).map(each => Part.literal(each))
-}
-
 // Fails with a Mistake.
 pub fn parse(source: Str) -> Pattern {
   parts = parse_parts(source)
@@ -38,12 +22,6 @@ pub fn parse(source: Str) -> Pattern {
   }
 
   Pattern { parts }
-}
-
-// Reads a pattern that an earlier release accepted. It may now have no parts, and then matches the
-// labels that have no words.
-pub fn parse_saved(source: Str) -> Pattern? {
-  Pattern { parts: parse_parts(source) catch _ { return none } }
 }
 
 fn parse_parts(source: Str) -> List<Part> {

@@ -1,4 +1,6 @@
 // An alias rule: a pattern, a rank, and a template that fits the pattern.
+part upgrades/rule
+
 import error
 import server/store
 import ./pattern { Pattern }
@@ -16,27 +18,6 @@ pub type Rule { pub readonly definition: Definition, pattern: Pattern, template:
   claim @template.capture_count == @pattern.capture_count()
 
 pub Rule is Equal
-
-pub Rule is store.Row {
-  version = 2
-
-  // The text is read again, since its words don't show whether a space stood between two of them.
-  fn upgrade(take old: RuleV1) -> Rule {
-    _ = old.pattern
-    matcher = pattern.parse_saved(old.definition.pattern) else panic("RuleV1 has tested this")
-    Rule { definition: old.definition, pattern: matcher, template: old.template }
-  }
-}
-
-// In this version, invisible characters were parts of words.
-data RuleV1 { definition: Definition, pattern: Pattern, template: Template }
-  where can_fill(definition.pattern, template)
-
-pub RuleV1 is store.Row
-
-fn can_fill(source: Str, builder: Template) -> Bool {
-  pattern.parse_saved(source) is some(matcher) and matcher.capture_count() == builder.capture_count
-}
 
 pub data Invalid { field: Literal, message: error.Sentence }
 

@@ -1,6 +1,6 @@
 // A vocabulary lists the spellings of some terms, such as `SAT` and `supply air temp` for
 // `supply_air/temp`, so that one rule can match them all.
-part proofs/vocabulary
+part proofs/vocabulary, upgrades/vocabulary
 
 import error
 import server/store
@@ -37,49 +37,6 @@ pub type Vocabulary {
   claim every _, term in @meanings { depth_of(term) <= @depth }
 
 pub Vocabulary is Equal
-
-pub Vocabulary is store.Row {
-  version = 2
-
-  // A spelling may now have no words, or the same ones as another term's. It then means nothing.
-  fn upgrade(take old: VocabularyV1) -> Vocabulary {
-    _ = old.meanings
-    _ = old.longest
-    var meanings = Map<Text, Term>(), longest = Map<Word, Size>(), unclear = Set<Text>()
-    for text, sources in old.terms {
-      term = Term.of(text) else panic("VocabularyV1 has tested this")
-      for source in sources {
-        spelling = words.split(source)
-        first = spelling.first() else continue
-        key = phrase_of(spelling)
-        if meanings.put(key, term) is some(other) and other != term { _ = unclear.add(key) }
-        longest[first] = max(longest.get(first) else 0, spelling.size)
-      }
-    }
-
-    meanings.retain((key, _) => not unclear.has(key))
-    Vocabulary {
-      terms: old.terms,
-      spelling_count: old.spelling_count,
-      depth: old.depth,
-      meanings,
-      longest,
-    }
-  }
-}
-
-// In this version, invisible characters were parts of words.
-data VocabularyV1 {
-  terms: Terms,
-  spelling_count: Size,
-  depth: Size,
-  meanings: Map<Text, Term>,
-  longest: Map<Word, Size>,
-}
-  where depth >= 1
-    and terms.all((text, _) => Term.of(text) is some(term) and depth_of(term) <= depth)
-
-pub VocabularyV1 is store.Row
 
 // A tenant's vocabularies. Each request copies their rulebook, and these are shared by the copies.
 pub type Vocabularies = Map<Name, Frozen<Vocabulary>>
@@ -199,12 +156,24 @@ fn enter_spellings(
     }
 
     spelling = parse_spelling(term, source)
-    if meanings.put(phrase_of(spelling), term) is some(other) and other != term {
+    if enter_spelling(edit meanings, edit longest, term, spelling) is some(other) {
       fail Invalid.same_words(term: term, other: other)
     }
-
-    longest[spelling[0]] = max(longest.get(spelling[0]) else 0, spelling.size)
   }
+}
+
+// Makes the words mean this term. If they meant another one, it returns that.
+fn enter_spelling(
+  edit meanings: Map<Text, Term>,
+  edit longest: Map<Word, Size>,
+  term: Term,
+  spelling: [Word],
+) -> Term? {
+  require not spelling.is_empty()
+
+  longest[spelling[0]] = max(longest.get(spelling[0]) else 0, spelling.size)
+  previous = try meanings.put(phrase_of(spelling), term)
+  if previous == term { none } else { previous }
 }
 
 fn parse_term(text: Str, spellings: [Text]) -> Term {

@@ -54,7 +54,7 @@ fn kind_of(char: Char) -> CharKind {
 
 // A word is a run of digits, or a run of anything else but separators. Case is ignored, and so are
 // a number's leading zeros and invisible characters. Rules and vocabularies are saved as words, so
-// changing this takes new versions of both.
+// changing this takes new versions of both, in upgrades/.
 pub fn split(label: Str) -> List<Word> {
   var words = List<Word>()
 
@@ -87,22 +87,3 @@ fn spell(chars: [Char]) -> Word {
 
   spelled
 }
-
-// Splits a saved word at each character that `spell` wrote in it, and that's now a separator.
-pub fn split_again(word: Word) -> List<Word> {
-  var spaced = ""
-  for index, piece in word.split('_').list() {
-    // Underscores come in pairs, so every second piece is a character's code.
-    if index % 2 == 0 {
-      spaced.add(piece)
-    } else if char_of_code(piece) is some(char) and is_separator(char) {
-      spaced.add(" ")
-    } else {
-      spaced.add("_{piece}_")
-    }
-  }
-
-  spaced.split(' ').filter_map(part => Word.of(part))
-}
-
-fn char_of_code(hex: Str) -> Char? { Char.of(try u32.of(try hex.parse_digits(16))) }

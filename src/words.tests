@@ -108,15 +108,3 @@ test "a label's words come back in order, however it's spelled" (
 
   expect split(label).join(" ") == expected.join(" ")
 }
-
-// The last two can be spelled so as to look like a separator's code, as in _fc_feff_fc_.
-const word_pieces = ["a", "%", "\u{0}", "\u{7f}", "\u{200b}", "\u{2013}", "\u{feff}", "ü", "feff"]
-
-test "a word that was saved whole splits as its text does now" (first: u8, rest: List<u8>) {
-  text = ([first] + rest).map(choice => word_pieces[choice % word_pieces.size]).join("")
-  expect split_again(spell(text.char_list())) == split(text)
-}
-
-test "a saved word that has no separator stays as it is" (label: Text) {
-  for word in split("{label} üfeffü") { expect split_again(word) == [word] }
-}
