@@ -4,12 +4,13 @@ part pattern_search, proofs/pattern, proofs/pattern_search, upgrades/pattern
 
 import server/store
 import ./placeholders { Mistake }
+import ./segments { Name }
 import ./vocabulary { Term, Vocabularies, are_within }
 import ./words { Word }
 
 type Part = literal(Word) | capture(Capture) | star
 data Capture { name: Text, kind: Kind }
-type Kind = number | letters | either | spelling(vocabulary.Name)
+type Kind = number | letters | either | spelling(Name)
 
 pub type Pattern { parts: List<Part> }
 pub Pattern is Equal
@@ -45,7 +46,7 @@ fn parse_parts(source: Str) -> List<Part> {
 
 fn parse_capture(inside: Str) -> Capture {
   (name, kind_name) = inside.cut(':')
-  if not words.is_segment(name) {
+  if not segments.is_segment(name) {
     fail Mistake { message: "must name each placeholder with a-z, 0-9 and _" }
   }
 
@@ -54,7 +55,7 @@ fn parse_capture(inside: Str) -> Capture {
     some("number") => :number
     some("letters") => :letters
     some(other) if other.strip_prefix("@") is some(used) => :spelling(
-      vocabulary.Name.of(used)
+      Name.of(used)
         else fail Mistake { message: "must name each vocabulary with 1 to 64 of a-z, 0-9 and _" }
     )
     some(_) => fail Mistake {
@@ -168,7 +169,7 @@ spec fn Pattern.match_spelling(
   vocabularies: Vocabularies,
   label: [Word],
   part: Int,
-  name: vocabulary.Name,
+  name: Name,
   word: Int,
   end: Int,
 ) -> List<Term>? {

@@ -1,19 +1,17 @@
 // What a tenant puts before all of their identifiers, such as `campus/b2`.
+import ./segments
 import ./template { is_identifier }
-import ./words
 
 // It has the form of an identifier, or is empty if there's none.
 pub type Prefix = Text
-  where it.size <= 255 and (it.is_empty() or has_segments(it)),
+  where it.size <= 255 and (it.is_empty() or segments.is_path(it)),
     "must be empty, or up to 255 bytes of segments of a-z, 0-9 and _, joined by slashes"
-
-fn has_segments(text: Str) -> Bool { text.split('/').all(words.is_segment) }
 
 // How many segments it adds to an identifier.
 pub fn prefix_depth(prefix: Prefix) -> Size {
   claim result == if prefix.is_empty() { 0 } else { prefix.parts('/').size }
 
-  if prefix.is_empty() { 0 } else { prefix.bytes.count(byte => byte == '/') + 1 }
+  if prefix.is_empty() { 0 } else { segments.depth_of(prefix) }
 }
 
 // The identifier for what a rule has built.

@@ -6,7 +6,8 @@ import server/verbs { Verbs }
 import ./access
 import ./prefix { Prefix }
 import ./rule { Definition, Rule, Source }
-import ./rulebook { Depth, Rejection, RuleName, Rulebook }
+import ./rulebook { Depth, Rejection, Rulebook }
+import ./segments { Name }
 import ./state { database }
 
 pub fn add_routes(edit router: http.Router<Text>) {
@@ -57,7 +58,7 @@ fn list_rules(caller: SignedIn<Text>) -> RuleList {
 data NewRule is Json { rank: Int, pattern: Source, template: Source }
 
 fn put_rule(caller: SignedIn<Text>, request: Request, name: Str, new: NewRule) -> Response {
-  rule_name = error.check_field("name", RuleName.of(name), "must be 1 to 64 of a-z, 0-9 and _")
+  rule_name = parse_name(name)
   NewRule { rank, pattern, template } = new
   rule = Rule(Definition { rank, pattern, template }) catch invalid {
     fail error.with_field(error.bad_request(invalid.message, code: "bad_rule"), invalid.field)
@@ -70,11 +71,15 @@ fn put_rule(caller: SignedIn<Text>, request: Request, name: Str, new: NewRule) -
   })
 }
 
-fn delete_rule(caller: SignedIn<Text>, request: Request, name: RuleName) -> Response {
+fn delete_rule(caller: SignedIn<Text>, request: Request, name: Name) -> Response {
   edit_rulebook(caller, request, book => {
     book.remove(name)
     http.empty(204)
   })
+}
+
+pub fn parse_name(name: Str) -> Name {
+  error.check_field("name", Name.of(name), "must be 1 to 64 of a-z, 0-9 and _")
 }
 
 // Reads, edits and saves the caller's rulebook in one change.

@@ -4,8 +4,8 @@
 import server/store
 import ./prefix { Prefix, prefix_depth }
 import ./rule { Rule }
+import ./segments { Name }
 import ./vocabulary { Vocabularies, Vocabulary }
-import ./words
 
 pub const max_rules = 1_000
 pub const max_vocabularies = 100
@@ -14,10 +14,8 @@ pub const max_spellings = 10_000
 // The most segments that an identifier may have.
 pub type Depth = Int where 1 <= it <= 32
 
-pub type RuleName = Text where it.size <= 64 and words.is_segment(it)
-
 pub type Rulebook {
-  pub readonly rules: Map<RuleName, Rule> = Map(),
+  pub readonly rules: Map<Name, Rule> = Map(),
   pub readonly vocabularies: Vocabularies = Map(),
   pub readonly depth: Depth = 8,
   pub readonly prefix: Prefix = "",
@@ -33,9 +31,9 @@ pub Rulebook is Equal
 
 // Why an edit was turned down.
 pub type Rejection =
-  | too_deep(rule: RuleName, rule_depth: Int, prefix_depth: Size, depth: Depth)
+  | too_deep(rule: Name, rule_depth: Int, prefix_depth: Size, depth: Depth)
   | missing_vocabulary
-  | vocabulary_in_use(rule: RuleName)
+  | vocabulary_in_use(rule: Name)
   | too_many_rules
   | too_many_vocabularies
   | too_many_spellings
@@ -54,13 +52,7 @@ pub spec fn fits(rule: Rule, vocabularies: Vocabularies, prefix: Prefix, depth: 
   prefix_depth(prefix) + rule.depth(vocabularies) <= depth
 }
 
-fn check_depth(
-  name: RuleName,
-  rule: Rule,
-  vocabularies: Vocabularies,
-  prefix: Prefix,
-  depth: Depth,
-) {
+fn check_depth(name: Name, rule: Rule, vocabularies: Vocabularies, prefix: Prefix, depth: Depth) {
   (added, rule_depth) = (prefix_depth(prefix), rule.count_segments(vocabularies))
   if rule_depth > depth - added {
     fail Rejection.too_deep(rule: name, rule_depth: rule_depth, prefix_depth: added, depth: depth)
@@ -87,13 +79,13 @@ pub spec fn Rulebook.differs_only_at(self, before: Rulebook, name: [u8]) -> Bool
   @depth == before.depth
     and @prefix == before.prefix
     and identical(@vocabularies, before.vocabularies)
-    and every other: RuleName {
+    and every other: Name {
       other == name or @rules.get(other) == before.rules.get(other)
     }
 }
 
 // Adds the rule, or replaces the one that has this name.
-pub fn Rulebook.put(edit self, name: RuleName, take rule: Rule) {
+pub fn Rulebook.put(edit self, name: Name, take rule: Rule) {
   spec has_room = (old @rules).size < 1_000 or (old @rules).has(name)
   claim succeeds
     == (has_room
@@ -111,7 +103,7 @@ pub fn Rulebook.put(edit self, name: RuleName, take rule: Rule) {
   @revision += 1
 }
 
-pub fn Rulebook.remove(edit self, name: RuleName) {
+pub fn Rulebook.remove(edit self, name: Name) {
   claim succeeds == (old @rules).has(name)
   claim if succeeds { not @rules.has(name) and @revision > old @revision }
   claim @differs_only_at(old self, name)
@@ -126,13 +118,13 @@ pub spec fn Rulebook.differs_only_at_vocabulary(self, before: Rulebook, name: [u
   @depth == before.depth
     and @prefix == before.prefix
     and identical(@rules, before.rules)
-    and every other: vocabulary.Name {
+    and every other: Name {
       other == name or identical(@vocabularies.get(other), before.vocabularies.get(other))
     }
 }
 
 // Adds the vocabulary, or replaces the one that has this name.
-pub fn Rulebook.put_vocabulary(edit self, name: vocabulary.Name, new: Frozen<Vocabulary>) {
+pub fn Rulebook.put_vocabulary(edit self, name: Name, new: Frozen<Vocabulary>) {
   spec wanted = with_vocabulary(old @vocabularies, name, new)
   claim succeeds
     == (wanted.size <= 100
@@ -159,14 +151,14 @@ pub fn Rulebook.put_vocabulary(edit self, name: vocabulary.Name, new: Frozen<Voc
 
 fn with_vocabulary(
   take vocabularies: Vocabularies,
-  name: vocabulary.Name,
+  name: Name,
   new: Frozen<Vocabulary>,
 ) -> Vocabularies {
   vocabularies[name] = new
   vocabularies
 }
 
-pub fn Rulebook.remove_vocabulary(edit self, name: vocabulary.Name) {
+pub fn Rulebook.remove_vocabulary(edit self, name: Name) {
   claim succeeds
     == ((old @vocabularies).has(name) and every _, rule in @rules { not rule.uses(name) })
   claim if fails :vocabulary_in_use(named) { @rules.get(named) is some(rule) and rule.uses(name) }

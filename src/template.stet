@@ -5,8 +5,8 @@ part proofs/template
 
 import server/store
 import ./placeholders { Mistake, braced }
-import ./vocabulary { Term, are_within, depth_of }
-import ./words { Segment }
+import ./segments { Segment, depth_of }
+import ./vocabulary { Term, are_within }
 
 type Part = literal(Segment) | captured(Size)
 

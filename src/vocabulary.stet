@@ -4,19 +4,16 @@ part proofs/vocabulary, upgrades/vocabulary
 
 import error
 import server/store
+import ./segments { Name, depth_of }
 import ./words { Word }
 
 // One or more segments of an identifier, joined by slashes.
-pub type Term = Text where it.split('/').all(words.is_segment)
-
-pub fn depth_of(term: Term) -> Size { term.bytes.count(byte => byte == '/') + 1 }
+pub type Term = Text where segments.is_path(it)
 
 // There's a term for each depth, and it's no deeper than that.
 pub spec fn are_within(terms: [Term], depths: [Size]) -> Bool {
   terms.size == depths.size and every index, term in terms { depth_of(term) <= depths[index] }
 }
-
-pub type Name = Text where it.size <= 64 and words.is_segment(it)
 
 // Each term with its spellings, as their author wrote them.
 pub type Terms = Map<Text, List<Text>>

@@ -4,9 +4,10 @@ import json { Json }
 import server/http { Request, Response, SignedIn }
 import server/verbs { Verbs }
 import ./access
-import ./rule_routes { edit_rulebook }
+import ./rule_routes { edit_rulebook, parse_name }
+import ./segments { Name }
 import ./state { database }
-import ./vocabulary { Invalid, Name, Terms, Vocabulary }
+import ./vocabulary { Invalid, Terms, Vocabulary }
 
 pub fn add_routes(edit router: http.Router<Text>) {
   router.with_errors(errors_with_names, group => {
@@ -35,7 +36,7 @@ fn put_vocabulary(
   name: Str,
   new: NewVocabulary,
 ) -> Response {
-  valid_name = error.check_field("name", Name.of(name), "must be 1 to 64 of a-z, 0-9 and _")
+  valid_name = parse_name(name)
 
   // Splitting a full body into words can take longer than a request may hold its core.
   parsed = request.compute(() => {

@@ -1,13 +1,7 @@
 // Splits a label into words, so that rules needn't care how a controller punctuates it. 'AHU3 SAT'
 // and 'ahu-03.sat' are both the words ahu, 3 and sat.
 import unicode
-
-// Text that can stand between two slashes of an identifier.
-pub type Segment = Text where is_segment(it)
-
-pub fn is_segment(text: [u8]) -> Bool { not text.is_empty() and text.all(is_segment_byte) }
-
-fn is_segment_byte(byte: u8) -> Bool { byte is 'a'..='z' | '0'..='9' | '_' }
+import ./segments { Segment }
 
 // A word is kept as it's spelled in an identifier, so a rule can use any word that it captures.
 pub type Word = Segment

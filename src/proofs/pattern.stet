@@ -131,7 +131,7 @@ proof fn same_meanings_same_spelling(
   another: Vocabularies,
   label: [Word],
   part: Int,
-  name: vocabulary.Name,
+  name: Name,
   word: Int,
   end: Int,
 ) {

@@ -95,7 +95,7 @@ proof fn spelling_skips(
   vocabularies: Vocabularies,
   label: [Word],
   part: Int,
-  name: vocabulary.Name,
+  name: Name,
   start: Int,
   end: Int,
   furthest: Int,
@@ -146,7 +146,7 @@ spec fn Pattern.spelling_end(
   vocabularies: Vocabularies,
   label: [Word],
   part: Int,
-  name: vocabulary.Name,
+  name: Name,
   start: Int,
   end: Int,
 ) -> Int {
