@@ -18,6 +18,7 @@ import ./key_routes
 import ./label_routes
 import ./open_requests
 import ./rule_routes
+import ./settings_routes
 import ./state { database }
 import ./vocabulary_routes
 
@@ -42,6 +43,7 @@ claim before api_keys.create<state.State>(_, _, password, _, _, grace, _, _, _, 
 fn add_routes(edit router: http.Router<Text>) {
   accounts.add_routes(edit router)
   key_routes.add_routes(edit router)
+  settings_routes.add_routes(edit router)
   rule_routes.add_routes(edit router)
   vocabulary_routes.add_routes(edit router)
   label_routes.add_routes(edit router)

@@ -29,15 +29,18 @@ pub type Rulebook {
 pub Rulebook is store.Row
 pub Rulebook is Equal
 
-// Why an edit was turned down.
-pub type Rejection =
-  | too_deep(rule: Name, rule_depth: Int, prefix_depth: Size, depth: Depth)
-  | missing_vocabulary
+// After the edit, this rule wouldn't fit the depth.
+pub data TooDeep { rule: Name, rule_depth: Int, prefix_depth: Size, depth: Depth }
+
+// Why an edit of a rule was turned down.
+pub type RuleRejection = too_deep(TooDeep) | missing_vocabulary | too_many_rules | no_such_rule
+
+// Why an edit of a vocabulary was turned down.
+pub type VocabularyRejection =
+  | too_deep(TooDeep)
   | vocabulary_in_use(rule: Name)
-  | too_many_rules
   | too_many_vocabularies
   | too_many_spellings
-  | no_such_rule
   | no_such_vocabulary
 
 pub fn Rulebook.new() -> Rulebook {
@@ -55,7 +58,7 @@ pub spec fn fits(rule: Rule, vocabularies: Vocabularies, prefix: Prefix, depth: 
 fn check_depth(name: Name, rule: Rule, vocabularies: Vocabularies, prefix: Prefix, depth: Depth) {
   (added, rule_depth) = (prefix_depth(prefix), rule.count_segments(vocabularies))
   if rule_depth > depth - added {
-    fail Rejection.too_deep(rule: name, rule_depth: rule_depth, prefix_depth: added, depth: depth)
+    fail TooDeep { rule: name, rule_depth, prefix_depth: added, depth }
   }
 }
 
@@ -95,9 +98,12 @@ pub fn Rulebook.put(edit self, name: Name, take rule: Rule) {
   claim @differs_only_at(old self, name)
   claim if fails { identical(self, old self) }
 
-  if not rule.is_covered_by(@vocabularies) { fail Rejection.missing_vocabulary }
-  check_depth(name, rule, @vocabularies, @prefix, @depth)
-  if @rules.size >= max_rules and not @rules.has(name) { fail Rejection.too_many_rules }
+  if not rule.is_covered_by(@vocabularies) { fail RuleRejection.missing_vocabulary }
+  check_depth(name, rule, @vocabularies, @prefix, @depth) catch too_deep {
+    fail RuleRejection.too_deep(too_deep)
+  }
+
+  if @rules.size >= max_rules and not @rules.has(name) { fail RuleRejection.too_many_rules }
 
   @rules[name] = rule
   @revision += 1
@@ -109,7 +115,7 @@ pub fn Rulebook.remove(edit self, name: Name) {
   claim @differs_only_at(old self, name)
   claim if fails { identical(self, old self) }
 
-  if @rules.swap_remove(name) is none { fail Rejection.no_such_rule }
+  if @rules.swap_remove(name) is none { fail RuleRejection.no_such_rule }
   @revision += 1
 }
 
@@ -138,12 +144,16 @@ pub fn Rulebook.put_vocabulary(edit self, name: Name, new: Frozen<Vocabulary>) {
   claim if fails { identical(self, old self) }
 
   vocabularies = with_vocabulary(@vocabularies, name, new)
-  if vocabularies.size > max_vocabularies { fail Rejection.too_many_vocabularies }
+  if vocabularies.size > max_vocabularies { fail VocabularyRejection.too_many_vocabularies }
   if vocabularies.values().sum(each => each.spelling_count) > max_spellings {
-    fail Rejection.too_many_spellings
+    fail VocabularyRejection.too_many_spellings
   }
 
-  for rule_name, rule in @rules { check_depth(rule_name, rule, vocabularies, @prefix, @depth) }
+  for rule_name, rule in @rules {
+    check_depth(rule_name, rule, vocabularies, @prefix, @depth) catch too_deep {
+      fail VocabularyRejection.too_deep(too_deep)
+    }
+  }
 
   @vocabularies = vocabularies
   @revision += 1
@@ -167,9 +177,9 @@ pub fn Rulebook.remove_vocabulary(edit self, name: Name) {
   claim if fails { identical(self, old self) }
 
   for rule_name, rule in @rules {
-    if rule.uses(name) { fail Rejection.vocabulary_in_use(rule: rule_name) }
+    if rule.uses(name) { fail VocabularyRejection.vocabulary_in_use(rule: rule_name) }
   }
 
-  if @vocabularies.swap_remove(name) is none { fail Rejection.no_such_vocabulary }
+  if @vocabularies.swap_remove(name) is none { fail VocabularyRejection.no_such_vocabulary }
   @revision += 1
 }

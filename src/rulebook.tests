@@ -6,12 +6,13 @@ test "a rule may be as deep as the depth, and no deeper" {
   var book = Rulebook()
   book.set_settings(2, "")
   book.put("two", rule_for("a/b"))
-  expect book.put("three", rule_for("a/b/c")) fails :too_deep(
+  expect book.put("three", rule_for("a/b/c")) fails :too_deep(TooDeep {
     rule: "three",
     rule_depth: 3,
     prefix_depth: 0,
     depth: 2,
-  )
+  })
+
   expect book.rules.keys() == ["two"]
 }
 
@@ -19,12 +20,13 @@ test "the depth can't go below that of a rule" {
   var book = Rulebook()
   book.put("three", rule_for("a/b/c"))
   book.set_settings(3, "")
-  expect book.set_settings(2, "") fails :too_deep(
+  expect book.set_settings(2, "") fails TooDeep {
     rule: "three",
     rule_depth: 3,
     prefix_depth: 0,
     depth: 2,
-  )
+  }
+
   book.remove("three")
   book.set_settings(2, "")
 }
