@@ -13,6 +13,7 @@ import server/private_rows
 import server/saved_state
 import ./access
 import ./accounts
+import ./batch_routes
 import ./download
 import ./key_routes
 import ./label_routes
@@ -46,6 +47,7 @@ fn add_routes(edit router: http.Router<Text>) {
   settings_routes.add_routes(edit router)
   rule_routes.add_routes(edit router)
   vocabulary_routes.add_routes(edit router)
+  batch_routes.add_routes(edit router)
   label_routes.add_routes(edit router)
   download.add_routes(edit router)
   router.health("/healthz", () => true)
