@@ -1,8 +1,5 @@
 // Signing up, logging in, changing the password and leaving.
 import error
-import json
-import unicode
-import server/account
 import server/http { Anyone, NoLimit, Request, Response, SignedIn }
 import server/members
 import server/verbs { Verbs }
@@ -51,11 +48,9 @@ fn change_password(
   caller: SignedIn<Text>,
   request: Request,
   body: http.Body,
-  form: http.Later<PasswordForm>,
+  form: http.Later<passwords.ChangeForm>,
 ) -> Response {
-  current = account.password_in(request)
-  new = account.password_in(request, "new_password")
-  is_unchanged = repeats_password(body, form)
+  passwords.Change { current, new, is_unchanged } = passwords.change_in(request, body, form)
   in_turn(caller, current, () => stop_counting_after(caller.id, () => {
     members.new_password(request, caller, current, new, database, (draft, member) => {
       // `current` has been checked by now, so a wrong one has got 403. Failing undoes the change.
@@ -71,42 +66,13 @@ fn change_password(
   }))
 }
 
-data PasswordForm is http.Form { password: Text, new_password: Text }
-
-// This reads the passwords again, from JSON or a form. An `account.Password` can't be compared, and
-// `account.text_in` refuses a NUL, which a password may have.
-fn repeats_password(body: http.Body, form: http.Later<PasswordForm>) -> Bool {
-  PasswordForm { password, new_password } = {
-    sent = json.parse(body.bytes)
-    PasswordForm {
-      password: sent.at("password").text(),
-      new_password: sent.at("new_password").text(),
-    }
-  } catch _ {
-    form.read()
-  }
-
-  unicode.nfc(password) == unicode.nfc(new_password)  // That's the form in which they're hashed.
-}
-
 // Ten minutes after logging in, a member has to send their password to do this.
 fn leave(caller: SignedIn<Text>, request: Request, body: http.Body) -> Response {
-  password = account.password_if_sent(request)
-
-  // That takes a password that isn't text, such as 12345678, for one that was left out.
-  if password is none and has_json_password(body) {
-    fail error.with_field(error.bad_request("must be a string"), "password")
-  }
-
+  password = passwords.optional_in(request, body)
   response = in_turn(caller, password, () => {
     members.delete_account(request, caller, password, database, grace_for(password))
   })
 
   open_requests.forget(caller.id)
   response
-}
-
-fn has_json_password(body: http.Body) -> Bool {
-  sent = json.parse(body.bytes) catch _ { return false }
-  sent.at("password").has_value()
 }
