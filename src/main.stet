@@ -64,11 +64,7 @@ fn main() {
   port = settings.port("PORT") else 8080
 
   // There are no `logged_params`, since a caller can put anything in a path, even a secret.
-  http_config = http.Config {
-    max_body: 65_536,
-    body_timeout: open_requests.body_timeout,
-    calls_per_tenant: open_requests.smallest_limit,
-  }
+  http_config = open_requests.with_limits(http.Config { max_body: 65_536 })
 
   // Check the settings first, since opening the data may upgrade it, and that can't be undone.
   http_config.validate(host)

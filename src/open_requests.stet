@@ -9,15 +9,23 @@ import error
 import server/auth
 import server/http
 
-// The limit on one session's changes of password. Every other limit is a multiple of it.
-pub const smallest_limit = 8
-
 // The limit on a round's requests by keys. The server counts those by sessions apart from them.
-const tenant_limit = 128
+const round_limit = 128
+
+// The limit on one session's changes of password.
+const password_change_limit = 8
+
+// The server has one limit, which `count_under` multiplies. So this has to divide both of those.
+const base_limit = 8
 
 // No round is shorter than a body may take to arrive, so ending keys again and again can't pile up
 // unfinished bodies. It's under the 30 s for which a leaver's requests may still count.
-pub const body_timeout = 25s
+const body_timeout = 25s
+
+// Adds the settings that `counted` relies on.
+pub fn with_limits(config: http.Config) -> http.Config {
+  http.Config { ..config, body_timeout, calls_per_tenant: base_limit }
+}
 
 pub fn counted(
   request: http.SignInRequest,
@@ -26,13 +34,20 @@ pub fn counted(
   // This is how a leaver is shut out, so no other session's requests may stand in its way.
   if request.without_body().path == "/password" and request.bearer() is some(token) {
     session = codec.hex(token.hash()[..8])
-    return signed_in.limit_by_tenant(tenant => "{tenant} session {session}")
+    return count_under(signed_in, password_change_limit, tenant => "{tenant} session {session}")
   }
 
   now = Clock.monotonic()
-  signed_in
-    .limit_by_tenant(tenant => "{tenant} round {Rounds.number_at(tenant, now)}")
-    .with_tenant_size(_ => tenant_limit / smallest_limit)
+  count_under(signed_in, round_limit, tenant => "{tenant} round {Rounds.number_at(tenant, now)}")
+}
+
+// The requests that get the same name are counted together, and `limit` of them may be open.
+fn count_under(
+  take signed_in: auth.SignIn<Text>,
+  limit: Int,
+  name_for: fn(Text) -> Text,
+) -> auth.SignIn<Text> {
+  signed_in.limit_by_tenant(name_for).with_tenant_size(_ => limit / base_limit)
 }
 
 // Runs `end`, which may end some of the tenant's keys or sessions, and then begins a new round.
