@@ -28,15 +28,15 @@ fn join(_: Anyone<NoLimit>, request: Request) -> Response {
   members.sign_up_by_name(request, database)
 }
 
+// A tenant has only so many sessions, so a new one may end another.
 fn log_in(_: Anyone<NoLimit>, request: Request) -> Response {
-  response = members.log_in_by_name(request, database)
-
-  // A tenant has only so many sessions, so this one may have ended another.
-  if database.members().by_name(members.login_in(request, "name").name) is some(member) {
-    open_requests.begin_round(member.id)
-  }
-
-  response
+  tenant = database.members().by_name(members.login_in(request, "name").name)
+    else return members.log_in_by_name(request, database)  // It's refused like a wrong password.
+  stop_counting_after(
+    tenant.id,
+    () => members.log_in_by_name(request, database),
+    even_if_unsure: false,
+  )
 }
 
 fn log_out(caller: SignedIn<Text>, request: Request) -> Response {

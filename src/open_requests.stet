@@ -51,12 +51,14 @@ fn count_under(
 }
 
 // Runs `end`, which may end some of the tenant's keys or sessions, and then begins a new round.
+// With `even_if_unsure`, it also does so after a failure that may have been saved.
 pub fn stop_counting_after(
   tenant: Str,
   end: fn() -> http.Response fails error.Error,
+  even_if_unsure: Bool = true,
 ) -> http.Response {
   response = end() catch failure {
-    if not failure.had_no_effect() { begin_round(tenant) }
+    if even_if_unsure and not failure.had_no_effect() { begin_round(tenant) }
     fail failure
   }
 
@@ -64,7 +66,7 @@ pub fn stop_counting_after(
   response
 }
 
-pub fn begin_round(tenant: Str) { Rounds.begin(tenant, Clock.monotonic()) }
+fn begin_round(tenant: Str) { Rounds.begin(tenant, Clock.monotonic()) }
 
 pub fn forget(tenant: Str) { Rounds.forget(tenant) }
 

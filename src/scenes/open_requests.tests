@@ -1,10 +1,10 @@
 // The limits on open requests, and that a leaver who holds theirs open can't keep others out.
 import tasks
-import server/scenarios { TestClient, as_user, set_disk_fault, wait }
+import server/scenarios { TestClient, anonymous, as_user, set_disk_fault, wait }
 import ../main { with_server }
 import ./helpers {
-  add_gateway, answer_for, change_password, log_in, sign_up, sign_up_with, submit, submit_numbered,
-  vav_rule,
+  add_gateway, answer_for, change_password, log_in, send_login, sign_up, sign_up_with, submit,
+  submit_numbered, vav_rule,
 }
 
 with scenarios
@@ -107,6 +107,45 @@ test "a session that holds its requests open can't block a change of password, o
       expect changed.status() == 200
       wait(30s)
       expect as_user("ann").with_login(changed).get("/rules").status() == 200
+    })
+  })
+}
+
+test "a stranger's wrong logins don't start the count afresh, even if they hang up" {
+  with_server(() => {
+    ann = sign_up("ann")
+    while_holding_open(ann, ["/batches"], () => {
+      stranger = anonymous().with_timeout(200ms)  // After five guesses, each has to wait longer.
+      guesses = List.filled_by(10, _ => stranger.post("/login", "name=ann&password=a+guess", :form))
+      expect guesses[0].status() == 401 and guesses.any(guess => guess.end is not :status(_))
+      expect submit(ann, []).status() == 429
+    })
+  })
+}
+
+test "a login starts the count afresh, even if its sender hangs up while it's being saved" {
+  with_server(() => {
+    leaver = sign_up("ann")
+    while_holding_open(leaver, ["/batches"], () => {
+      set_disk_fault(:slow(1s))
+      hasty = anonymous().with_timeout(300ms)
+      login = hasty.post("/login", "name=ann&password=ann+password", :form)
+      expect login.end is not :status(_)
+      wait(3s)
+      set_disk_fault(:ok)
+      expect submit(leaver, []).status() == 200
+    })
+  })
+}
+
+test "a login that fails on a broken disk doesn't start the count afresh" {
+  with_server(() => {
+    ann = sign_up("ann")
+    while_holding_open(ann, ["/batches"], () => {
+      set_disk_fault(:error_after(0))
+      expect send_login("ann", "ann password").text_at("error") == "unsure"
+      set_disk_fault(:ok)
+      expect submit(ann, []).status() == 429
     })
   })
 }
