@@ -75,24 +75,29 @@ fn outcome_of(tenant: Str, book: Rulebook, text: Str) -> Outcome {
   question = Question { tenant, revision: book.revision, label }
   cached.any_answer("outcomes", forever, question, () => {
     claim if succeeds { result == mapping.map_label(book, label) }
+    claim if fails { map_in_slices failed tasks.StopReport { .. } }
 
-    map_in_slices(book, label)
+    map_in_slices(book, label) catch stop { fail error_for(stop) }
   })
 }
 
 // One label can take seconds, so other requests run meanwhile, and tenants take turns.
-fn map_in_slices(book: Rulebook, label: Label) -> Outcome {
+fn map_in_slices(book: Rulebook, label: Label) -> Outcome fails tasks.StopReport {
   claim if succeeds { result == mapping.map_label(book, label) }
 
   // It needs no limits but the request's own.
-  tasks.isolated_yielding(
-    tasks.Limits {},
-    forever,
-    () => mapping.map_label(book, label),
-  ) catch stop {
-    fail match stop.reason {
-      :canceled | :cpu | :shutdown => out_of_time()
-      :memory | :panic => error.new(500, "mapping a label was stopped")
-    }
+  tasks.isolated_yielding(tasks.Limits {}, forever, () => {
+    // So it's only ever stopped from outside.
+    claim succeeds
+    claim never panics
+
+    mapping.map_label(book, label)
+  })
+}
+
+fn error_for(stop: tasks.StopReport) -> error.Error {
+  match stop.reason {
+    :canceled | :cpu | :shutdown => out_of_time()
+    :memory | :panic => error.new(500, "mapping a label was stopped")
   }
 }
