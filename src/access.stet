@@ -82,12 +82,14 @@ pub fn Viewer.record_labels(self, edit state: State, labels: [Text], now: Moment
       continue
     }
 
-    if count < max_labels and not @has_label(state, label) {
+    is_known = @has_label(state, label)
+    has_room = count < max_labels
+    if has_room and not is_known {
       state.labels.insert((@tenant(), label), Private(@tenant(), Sighting { first_seen: now }))
       count += 1
     }
 
-    kept.push(@has_label(state, label))
+    kept.push(is_known or has_room)
   }
 
   kept
